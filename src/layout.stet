@@ -1,0 +1,16 @@
+// What a cabinetmaker draws: one sheet, and the parts to cut from it.
+import ./geometry { Axis, Extent, Length, Rect }
+
+pub data Sheet {
+  length: Extent,
+  width: Extent,
+  grain: Axis?,
+  blade: Extent,  // The width that one cut turns to sawdust.
+  trim: Length,   // What comes off each of the four edges, including the blade's width.
+} where 2 * trim < length and 2 * trim < width
+
+// A label ends a line of a saw file, so a line break in one would start a record of its own.
+pub type Label = Text where not it.is_empty() and it.bytes.all(byte => byte >= ' ' and byte != 0x7f)
+
+pub data Part { label: Label, rect: Rect, grain: Axis? }
+pub data Layout { sheet: Sheet, parts: List<Part> }
