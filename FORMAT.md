@@ -1,8 +1,8 @@
 # The saw file
 
-A saw file describes strips nested within strips. Each line ends with CR LF. A measurement is six
-digits, in tenths of a millimetre. x runs along the sheet's length and y across its width, both
-from one corner of the untrimmed sheet.
+A saw file describes strips nested within strips. It's UTF-8, and each line ends with CR LF. A
+measurement is six digits, in tenths of a millimetre. x runs along the sheet's length and y across
+its width, both from one corner of the untrimmed sheet.
 
     PANELSAW 1
     SHEET 024400 012200 X

@@ -24,13 +24,13 @@ pub fn small_layout(rects: [Rect], trim: Length = 0) -> Layout {
 }
 
 // Joins lines into a saw file, and ends it with the right checksum.
-pub fn sealed(lines: [Str]) -> List<u8> {
+pub fn sealed(lines: [Str]) -> Text {
   body = lines.map(line => "{line}\r\n").join("")
-  concat([body, "END {crc.crc32(0, body).hex(8).upper_ascii()}\r\n"])
+  "{body}END {crc.crc32(0, body).hex(8).upper_ascii()}\r\n"
 }
 
 // A saw file for `small_sheet`.
-pub fn small_file(records: [Str], trim: Length = 0) -> List<u8> {
+pub fn small_file(records: [Str], trim: Length = 0) -> Text {
   trim_line = "TRIM {trim.zero_pad(6)}"
   var lines: List<Str> = ["PANELSAW 1", "SHEET 000100 000080 -", "BLADE 000003", trim_line]
   lines.extend(records)
