@@ -1,5 +1,5 @@
 // What a cabinetmaker draws: one sheet, and the parts to cut from it.
-import ./geometry { Axis, Extent, Length, Rect }
+import ./geometry { Axis, Extent, Length, Rect, Span }
 
 pub data Sheet {
   length: Extent,
@@ -14,3 +14,7 @@ pub type Label = Text where not it.is_empty() and it.bytes.all(byte => byte >= '
 
 pub data Part { label: Label, rect: Rect, grain: Axis? }
 pub data Layout { sheet: Sheet, parts: List<Part> }
+
+pub fn Sheet.whole(self) -> Rect {
+  Rect { x: Span { start: 0, size: @length }, y: Span { start: 0, size: @width } }
+}

@@ -1,6 +1,7 @@
 // These tests call the real C code, in its sandbox.
-import ./geometry { Rect }
-import ./samples { part, rect, small_file, small_layout, small_sheet, two_sides, two_sides_file }
+import ./samples {
+  crosscut, part, rect, rip, small_file, small_layout, small_sheet, two_sides, two_sides_file,
+}
 
 test "the old writer writes the example in FORMAT.md" {
   expect Legacy.write_rows(two_sides()) == two_sides_file
@@ -48,9 +49,6 @@ test "the old writer refuses all but simple rows" {
     small_layout([rect(10, 10, 10, 10), other], trim: 5)
   ) fails NotSimpleRows {}
 }
-
-fn rip(kerf: Rect) -> Step { :cut(Cut { along: :x, kerf }) }
-fn crosscut(kerf: Rect) -> Step { :cut(Cut { along: :y, kerf }) }
 
 test "the old reader trims all four edges, and then cuts the rows" {
   reading = Legacy.read(two_sides_file)

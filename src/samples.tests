@@ -3,6 +3,7 @@
 import crc
 import ./geometry { Axis, Extent, Length, Rect, Span }
 import ./layout { Label, Layout, Part, Sheet }
+import ./legacy { Cut, Step }
 
 pub fn rect(x: Length, y: Length, length: Extent, width: Extent) -> Rect {
   Rect { x: Span { start: x, size: length }, y: Span { start: y, size: width } }
@@ -11,6 +12,9 @@ pub fn rect(x: Length, y: Length, length: Extent, width: Extent) -> Rect {
 pub fn part(take label: Label, place: Rect, grain: Axis? = none) -> Part {
   Part { label, rect: place, grain }
 }
+
+pub fn rip(kerf: Rect) -> Step { :cut(Cut { along: :x, kerf }) }
+pub fn crosscut(kerf: Rect) -> Step { :cut(Cut { along: :y, kerf }) }
 
 // A sheet of 100 by 80 with a blade of 3.
 pub fn small_sheet(trim: Length = 0) -> Sheet {
