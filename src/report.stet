@@ -1,9 +1,8 @@
 // What the command says to people. Measurements are shown in millimetres.
 import unicode
 import ./cutting { Cutting, Pass }
-import ./geometry { Axis, Rect }
+import ./geometry { Axis, Millimetres, Rect }
 
-type Millimetres = Decimal(1)
 type SquareMillimetres = Decimal(2)
 
 fn mm(tenths: Int) -> Text { Millimetres.units(tenths).text().without_trailing_zeros() }

@@ -41,7 +41,7 @@ pub fn small_file(records: [Str], trim: Length = 0) -> Text {
   sealed(lines)
 }
 
-// The example in FORMAT.md, as a layout and as a file.
+// The example in FORMAT.md: as a layout, as a saw file, and as it is drawn.
 pub fn two_sides() -> Layout {
   Layout {
     sheet: Sheet { length: 24400, width: 12200, grain: :x, blade: 32, trim: 100 },
@@ -55,3 +55,12 @@ pub fn two_sides() -> Layout {
 pub const two_sides_file = "PANELSAW 1\r\nSHEET 024400 012200 X\r\nBLADE 000032\r\nTRIM 000100\r\n"
   + "1 STRIP 005600\r\n2 PART 007200 A Left side\r\n2 WASTE 000500\r\n"
   + "2 PART 007200 A Right side\r\nEND E4ECF39C\r\n"
+
+pub const two_sides_text = """
+  # Two sides of a base cabinet
+  sheet 2440 1220 x
+  blade 3.2
+  trim 10
+  part 10 10 720 560 x Left side
+  part 783.2 10 720 560 x Right side
+  """

@@ -1,0 +1,114 @@
+// Reads a drawn layout from text. README.md describes the format.
+import ./geometry { Axis, Extent, Length, Millimetres, Rect, Span }
+import ./layout { Label, Layout, Part, Sheet }
+
+pub table Mistake | message: Str {
+  unknown_line    | "expected sheet, blade, trim or part"
+  bad_sheet       | "expected: sheet LENGTH WIDTH GRAIN"
+  bad_blade       | "expected: blade WIDTH"
+  bad_trim        | "expected: trim WIDTH"
+  bad_part        | "expected: part X Y LENGTH WIDTH GRAIN LABEL"
+  bad_measurement | "a measurement is from 0 to 99999.9 mm, in steps of 0.1"
+  zero_size       | "a size can't be 0"
+  bad_grain       | "a grain is x, y or none"
+  bad_label       | "a label can't have a tab or another control character"
+  repeated        | "this was already given"
+  no_sheet        | "there's no sheet line"
+  no_blade        | "there's no blade line"
+  no_trim         | "there's no trim line"
+  all_trim        | "the trim leaves nothing of the sheet"
+}
+
+// There's no line number if the mistake is in the layout as a whole.
+pub data BadLayout { line_number: Int? = none, mistake: Mistake }
+
+data Board { length: Extent, width: Extent, grain: Axis? }
+
+// What the lines have given so far.
+type Draft {
+  board: Board? = none,
+  blade: Extent? = none,
+  trim: Length? = none,
+  parts: List<Part> = [],
+}
+
+fn parse_length(word: Str) -> Length {
+  millimetres = Millimetres.read(word) else fail Mistake.bad_measurement
+  Length.of(millimetres.units) else fail Mistake.bad_measurement
+}
+
+fn parse_extent(word: Str) -> Extent { Extent.of(parse_length(word)) else fail Mistake.zero_size }
+
+fn parse_grain(word: Str) -> Axis? {
+  if word == "none" { return none }
+  Axis.from_name(word) else fail Mistake.bad_grain
+}
+
+fn after_words(line: Str, words: [Str]) -> Str {
+  var rest = line.trim()
+  for word in words { rest = rest.trim_prefix(word).trim_start() }
+  rest
+}
+
+fn parse_part(line: Str, words: [Str]) -> Part {
+  [_, x, y, length, width, grain, _, ..] = words else fail Mistake.bad_part
+  Part {
+    rect: Rect {
+      x: Span { start: parse_length(x), size: parse_extent(length) },
+      y: Span { start: parse_length(y), size: parse_extent(width) },
+    },
+    grain: parse_grain(grain),
+    label: Label.of(after_words(line, words[..6])) else fail Mistake.bad_label,
+  }
+}
+
+fn Draft.add_line(edit self, line: Str) {
+  words = line.words().list()
+  keyword = words.first() else return
+  if keyword.starts_with("#") { return }
+
+  match keyword {
+    "sheet" => {
+      [_, length, width, grain] = words else fail Mistake.bad_sheet
+      if @board is not none { fail Mistake.repeated }
+      @board = Board {
+        length: parse_extent(length),
+        width: parse_extent(width),
+        grain: parse_grain(grain),
+      }
+    }
+    "blade" => {
+      [_, width] = words else fail Mistake.bad_blade
+      if @blade is not none { fail Mistake.repeated }
+      @blade = parse_extent(width)
+    }
+    "trim" => {
+      [_, width] = words else fail Mistake.bad_trim
+      if @trim is not none { fail Mistake.repeated }
+      @trim = parse_length(width)
+    }
+    "part" => @parts.push(parse_part(line, words))
+    else => fail Mistake.unknown_line
+  }
+}
+
+// The blade and the trim have no defaults, since a wrong guess at either would spoil a sheet.
+fn Draft.sheet(self) -> Sheet {
+  board = @board else fail Mistake.no_sheet
+  blade = @blade else fail Mistake.no_blade
+  trim = @trim else fail Mistake.no_trim
+  if 2 * trim >= min(board.length, board.width) { fail Mistake.all_trim }
+  Sheet { length: board.length, width: board.width, grain: board.grain, blade, trim }
+}
+
+const byte_order_mark = "\u{feff}"
+
+pub fn parse(text: Str) -> Layout {
+  var draft = Draft {}
+  for index, line in text.trim_prefix(byte_order_mark).lines() {
+    draft.add_line(line) catch mistake { fail BadLayout { line_number: index + 1, mistake } }
+  }
+
+  sheet = draft.sheet() catch mistake { fail BadLayout { mistake } }
+  Layout { sheet, parts: take draft.parts }
+}

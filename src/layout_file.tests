@@ -1,0 +1,54 @@
+import ./samples { part, rect, two_sides, two_sides_text }
+
+const heading = "sheet 100 80 none\nblade 3\ntrim 0\n"
+
+test "a layout is read in tenths of a millimetre" { expect parse(two_sides_text) == two_sides() }
+
+test "lines may come in any order, with any spacing, from any editor" {
+  text = "\u{feff}\tpart 1  2\t3.0 4.50 y  Tür  #2 \r\n\r\n # note\r\n{heading}"
+  expect parse(text).parts == [part("Tür  #2", rect(10, 20, 30, 45), :y)]
+}
+
+test "every rectangle and grain is read as it was written" (place: Rect, grain: Axis?) {
+  numbers = [place.x.start, place.y.start, place.x.size, place.y.size]
+  measurements = numbers.map(n => "{n / 10}.{n % 10}").join(" ")
+  grain_word = grain?.name else "none"
+  expect parse("{heading}part {measurements} {grain_word} 1 x").parts == [part("1 x", place, grain)]
+}
+
+fn mistake_in(line: Str) -> Mistake? {
+  _ = parse("{line}\n{heading}") catch e { return e.mistake }
+  none
+}
+
+test mistake_in {
+  "part 0 0 99999.9 0.1 x a"            => none
+  "panel 0 0 1 1 x a"                   => :unknown_line
+  "sheet 100 80"                        => :bad_sheet
+  "blade 3 mm"                          => :bad_blade
+  "trim"                                => :bad_trim
+  "part 0 0 1 1 x"                      => :bad_part
+  "part 0 0 100000 1 x a"               => :bad_measurement
+  "part 0 0 99999999999999999999 1 x a" => :bad_measurement
+  "part -1 0 1 1 x a"                   => :bad_measurement
+  "part 0 0 1,5 1 x a"                  => :bad_measurement
+  "blade 3.175"                         => :bad_measurement
+  "blade 0"                             => :zero_size
+  "part 0 0 1 0 x a"                    => :zero_size
+  "part 0 0 1 1 Left side"              => :bad_grain
+  "part 0 0 1 1 x a\rb"                 => :bad_label
+  "sheet 1 1 x"                         => :repeated
+  "blade 3"                             => :repeated
+  "trim 0"                              => :repeated
+}
+
+test "a mistake has its line number, unless it's in the layout as a whole" {
+  expect parse("{heading}\npart") fails BadLayout { line_number: some(5), mistake: :bad_part }
+  expect parse("") fails BadLayout { line_number: none, mistake: :no_sheet }
+  expect parse("sheet 100 80 x\ntrim 0") fails BadLayout { line_number: none, mistake: :no_blade }
+  expect parse("sheet 100 80 x\nblade 3") fails BadLayout { line_number: none, mistake: :no_trim }
+  expect parse("sheet 100 80 x\nblade 3\ntrim 40") fails BadLayout {
+    line_number: none,
+    mistake: :all_trim,
+  }
+}
