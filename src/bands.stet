@@ -1,0 +1,81 @@
+// Finds every gap in a group of parts that the blade can run through, in one direction.
+import ./geometry { Axis, Extent, Length }
+import ./layout { Part }
+
+// Parts that no cut in this direction can separate, and how far they reach.
+pub data Band { start: Length, end: Int, parts: List<Part> }
+
+spec fn low_edge(part: Part, axis: Axis) -> Int { part.rect.span(axis).start }
+
+spec fn high_edge(part: Part, axis: Axis) -> Int {
+  low_edge(part, axis) + part.rect.span(axis).size
+}
+
+// A cut that takes the wood from `at` to `at + blade` would take some of a part.
+pub spec fn hits_a_part(parts: [Part], axis: Axis, at: Int, blade: Int) -> Bool {
+  any part in parts {
+    low_edge(part, axis) < at + blade and at < high_edge(part, axis)
+  }
+}
+
+// Any cut that goes between two of the parts passes through another.
+pub spec fn is_inseparable(parts: [Part], axis: Axis, blade: Int) -> Bool {
+  every low in parts {
+    every high in parts {
+      every at in high_edge(low, axis)..=low_edge(high, axis) - blade {
+        hits_a_part(parts, axis, at, blade)
+      }
+    }
+  }
+}
+
+spec fn holds_its_parts(band: Band, axis: Axis) -> Bool {
+  every part in band.parts {
+    band.start <= low_edge(part, axis) and high_edge(part, axis) <= band.end
+  }
+}
+
+// Any cut that starts in the band hits one of `parts`.
+spec fn is_solid(band: Band, parts: [Part], axis: Axis, blade: Int) -> Bool {
+  every at in band.start..band.end { hits_a_part(parts, axis, at, blade) }
+}
+
+// Returns the bands in rising order along `axis`.
+pub fn split(parts: [Part], axis: Axis, blade: Extent) -> List<Band> {
+  // No part is lost or made up.
+  claim result.sum(band => band.parts.size) == parts.size
+  claim every band in result {
+    every part in band.parts { parts.has(part) }
+  }
+
+  // The blade fits between each band and the next, without touching a part.
+  claim every band in result { holds_its_parts(band, axis) }
+  claim every i in 1..result.size { result[i - 1].end + blade <= result[i].start }
+
+  // If there's a gap, it's found.
+  claim if result.size == 1 { is_inseparable(parts, axis, blade) }
+
+  sorted = parts.sorted_by(part => part.rect.span(axis).start)
+  var bands = List<Band>()
+  for index, part in sorted {
+    invariant every band in bands { holds_its_parts(band, axis) }
+    invariant if bands.last() is some(band) {
+      every later in sorted[index..] { band.start <= low_edge(later, axis) }
+    }
+
+    invariant bands.is_empty() == (index == 0)
+    invariant if bands.size == 1 {
+      bands[0].parts == sorted[..index] and is_solid(bands[0], parts, axis, blade)
+    }
+
+    span = part.rect.span(axis)
+    if edit bands.last() is some(band) and span.start < band.end + blade {
+      band.end = max(band.end, span.end())
+      band.parts.push(part)
+    } else {
+      bands.push(Band { start: span.start, end: span.end(), parts: [part] })
+    }
+  }
+
+  bands
+}
