@@ -18,3 +18,11 @@ pub data Layout { sheet: Sheet, parts: List<Part> }
 pub fn Sheet.whole(self) -> Rect {
   Rect { x: Span { start: 0, size: @length }, y: Span { start: 0, size: @width } }
 }
+
+// What's left after trimming.
+pub fn Sheet.usable(self) -> Rect {
+  Rect {
+    x: Span { start: @trim, size: @length - 2 * @trim },
+    y: Span { start: @trim, size: @width - 2 * @trim },
+  }
+}

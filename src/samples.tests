@@ -1,6 +1,7 @@
 // Layouts and saw files that several modules' tests use. Measurements are in tenths of a
 // millimetre.
 import crc
+import random
 import ./geometry { Axis, Extent, Length, Rect, Span }
 import ./layout { Label, Layout, Part, Sheet }
 import ./legacy { Cut, Step }
@@ -64,3 +65,34 @@ pub const two_sides_text = """
   part 10 10 720 560 x Left side
   part 783.2 10 720 560 x Right side
   """
+
+// Four parts that chase each other round a square of 33, with room for the blade between them.
+pub fn pinwheel(x: Length, y: Length) -> List<Rect> {
+  [
+    rect(x, y, 20, 10),
+    rect(x + 23, y, 10, 20),
+    rect(x + 13, y + 23, 20, 10),
+    rect(x, y + 13, 10, 20),
+  ]
+}
+
+// Scatters parts over a small sheet, a blade or more apart. Many of these layouts can't be cut.
+pub fn scattered_layout(seed: u64) -> Layout {
+  var rng = random.new(seed), rects = List<Rect>()
+  trim = rng.below(5)
+  for _ in 0..rng.below(400) {
+    length = 1 + rng.below(45)
+    width = 1 + rng.below(35)
+    x = trim + rng.below(101 - 2 * trim - length)
+    y = trim + rng.below(81 - 2 * trim - width)
+    is_clear = rects.all(
+      other => other.x.end() + 3 <= x
+        or x + length + 3 <= other.x.start
+        or other.y.end() + 3 <= y
+        or y + width + 3 <= other.y.start
+    )
+    if is_clear and rects.size < 11 { rects.push(rect(x, y, length, width)) }
+  }
+
+  small_layout(rects, trim)
+}

@@ -1,0 +1,85 @@
+// Finds the parts that stop a layout from being cut.
+import ./bands { is_inseparable }
+import ./geometry { Extent }
+import ./layout { Layout, Part, Sheet }
+
+pub type Obstacle =
+  | outside(Part)        // It reaches into the trim, or off the sheet.
+  | against_grain(Part)  // Its grain is drawn across the sheet's.
+  | knot(List<Part>)     // No edge-to-edge cut can separate these parts.
+
+// Some cut has to be the first to go between these parts, and any such cut spoils one of them.
+spec fn is_knot(parts: [Part], blade: Int) -> Bool {
+  parts.size >= 2 and is_inseparable(parts, :x, blade) and is_inseparable(parts, :y, blade)
+}
+
+spec fn is_knot_among(knot: [Part], parts: [Part], blade: Int) -> Bool {
+  is_knot(knot, blade) and every part in knot { parts.has(part) }
+}
+
+spec fn is_outside(part: Part, sheet: Sheet) -> Bool {
+  min(part.rect.x.start, part.rect.y.start) < sheet.trim
+    or part.rect.x.start + part.rect.x.size > sheet.length - sheet.trim
+    or part.rect.y.start + part.rect.y.size > sheet.width - sheet.trim
+}
+
+spec fn is_against_grain(part: Part, sheet: Sheet) -> Bool {
+  (part.grain == :x and sheet.grain == :y) or (part.grain == :y and sheet.grain == :x)
+}
+
+spec fn is_real(obstacle: Obstacle, layout: Layout) -> Bool {
+  match obstacle {
+    :outside(part) => layout.parts.has(part) and is_outside(part, layout.sheet)
+    :against_grain(part) => layout.parts.has(part) and is_against_grain(part, layout.sheet)
+    :knot(parts) => is_knot_among(parts, layout.parts, layout.sheet.blade)
+  }
+}
+
+pub fn find(layout: Layout) -> List<Obstacle> {
+  // No layout is refused without cause.
+  claim every obstacle in result { is_real(obstacle, layout) }
+  claim if result.is_empty() {
+    every part in layout.parts {
+      not is_outside(part, layout.sheet) and not is_against_grain(part, layout.sheet)
+    }
+  }
+
+  sheet = layout.sheet
+  var obstacles = List<Obstacle>()
+  for part in layout.parts {
+    if not sheet.usable().contains(part.rect) { obstacles.push(:outside(part)) }
+    if sheet.grain is some(grain) and part.grain == grain.other() {
+      obstacles.push(:against_grain(part))
+    }
+  }
+
+  for knot in find_knots(layout.parts, sheet.blade) { obstacles.push(:knot(knot)) }
+  obstacles
+}
+
+// Makes every cut that it can, and returns the groups that are left. It never has to undo a cut,
+// because any cuts that would have separated a group still separate each side of it.
+fn find_knots(parts: [Part], blade: Extent) -> List<List<Part>> {
+  claim every knot in result { is_knot_among(knot, parts, blade) }
+
+  var knots = List<List<Part>>(), groups: List<List<Part>> = [copy parts]
+  while groups.pop() is some(group) {
+    invariant every waiting in groups {
+      every part in waiting { parts.has(part) }
+    }
+
+    invariant every knot in knots { is_knot_among(knot, parts, blade) }
+
+    if group.size < 2 { continue }
+
+    var separated = bands.split(group, :y, blade)
+    if separated.size == 1 { separated = bands.split(group, :x, blade) }
+    if separated.size == 1 {
+      knots.push(group)
+    } else {
+      groups.append(separated.map(band => band.parts).reversed())  // The lowest is popped first.
+    }
+  }
+
+  knots
+}
