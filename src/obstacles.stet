@@ -53,7 +53,10 @@ pub fn find(layout: Layout) -> List<Obstacle> {
     }
   }
 
-  for knot in find_knots(layout.parts, sheet.blade) { obstacles.push(:knot(knot)) }
+  for knot in find_knots(layout.parts, sheet.blade) {
+    obstacles.push(:knot(narrow(knot, sheet.blade)))
+  }
+
   obstacles
 }
 
@@ -82,4 +85,34 @@ fn find_knots(parts: [Part], blade: Extent) -> List<List<Part>> {
   }
 
   knots
+}
+
+// One misplaced part can lock up a whole sheet. This leaves out the bystanders, until what's left
+// could be cut if any one of its parts were taken away. It tries long runs of them first.
+fn narrow(group: [Part], blade: Extent) -> List<Part> {
+  proved require is_knot(group, blade)
+  claim is_knot_among(result, group, blade)
+
+  var knot = copy group, suspects = copy group, run = group.size
+  while run > 1 {
+    invariant is_knot_among(knot, group, blade)
+    invariant every part in suspects { group.has(part) }
+
+    run = run.ceil_div(2)
+    var at = 0
+    while at < suspects.size {
+      invariant is_knot_among(knot, group, blade)
+      invariant every part in suspects { group.has(part) }
+
+      others = suspects[..at] + suspects[min(at + run, suspects.size)..]
+      if find_knots(others, blade).first() is some(smaller) {
+        knot = smaller
+        suspects = others
+      } else {
+        at += run
+      }
+    }
+  }
+
+  knot
 }
