@@ -96,3 +96,64 @@ pub fn scattered_layout(seed: u64) -> Layout {
 
   small_layout(rects, trim)
 }
+
+// Leans toward the awkward margins: none, a sliver, and about one or two blades.
+fn random_margin(edit rng: random.Rng, blade: Int) -> Int {
+  if rng.below(2) == 0 { 0 } else { rng.below(2 * blade + 3) }
+}
+
+// Fills a span with shorter ones, which are a blade or more apart.
+fn random_spans(edit rng: random.Rng, room: Span, blade: Int) -> List<Span> {
+  var spans = List<Span>(), start = room.start + random_margin(edit rng, blade)
+  while start < room.end() and rng.below(12) > 0 {
+    size = min(1 + rng.below(room.size), room.end() - start)
+    spans.push(Span { start, size })
+    start += size + blade + random_margin(edit rng, blade)
+  }
+
+  spans
+}
+
+fn random_grain(edit rng: random.Rng) -> Axis? { Axis.all.get(rng.below(3)) }
+
+// Divides a sheet into strips within strips, and lists the parts in no order.
+fn divided_layout(seed: u64, levels: Int) -> Layout {
+  var rng = random.new(seed)
+  sheet = Sheet {
+    length: 30 + rng.below(30_000),
+    width: 30 + rng.below(20_000),
+    grain: random_grain(edit rng),
+    blade: 1 + rng.below(6),
+    trim: rng.below(10),
+  }
+
+  var pieces: List<Rect> = [sheet.usable()]
+  for level in 0..levels {
+    axis: Axis = if level % 2 == 0 { :y } else { :x }
+    var divided = List<Rect>()
+    for piece in pieces {
+      if level >= 2 and rng.below(3) == 0 {
+        divided.push(piece)
+        continue
+      }
+
+      for span in random_spans(edit rng, piece.span(axis), sheet.blade) {
+        divided.push(piece.with_span(axis, span))
+      }
+    }
+
+    pieces = divided
+  }
+
+  rng.shuffle(edit pieces)
+  var parts = List<Part>()
+  for index, piece in pieces {
+    grain = random_grain(edit rng).map(drawn => sheet.grain else drawn)
+    parts.push(part("Part {index % 7}", piece, grain))
+  }
+
+  Layout { sheet, parts }
+}
+
+pub fn row_layout(seed: u64) -> Layout { divided_layout(seed, 2) }
+pub fn nested_layout(seed: u64) -> Layout { divided_layout(seed, 9) }
