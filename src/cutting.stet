@@ -2,7 +2,7 @@
 // sheet. The claims say what's then true of every Cutting.
 import ./geometry { Extent, Rect, Span, are_apart }
 import ./layout { Part, Sheet }
-import ./legacy { Cut, Reading }
+import ./legacy { Cut, Reading, Step }
 
 // A cut, and the loose piece that was on the saw for it.
 pub data Pass { piece: Rect, cut: Cut }
@@ -62,11 +62,35 @@ pub table Impossible | message: Str {
   piece_left_over    | "a piece is neither a part nor an offcut"
 }
 
+spec fn cuts_in(steps: [Step]) -> [Cut] {
+  steps.filter_map(step => if step is :cut(cut) { some(cut) } else { none })
+}
+
+spec fn parts_in(steps: [Step]) -> [Part] {
+  steps.filter_map(step => if step is :part(part) { some(part) } else { none })
+}
+
+spec fn offcuts_in(steps: [Step]) -> [Rect] {
+  steps.filter_map(step => if step is :offcut(offcut) { some(offcut) } else { none })
+}
+
+// It has taken all of these steps, and no others.
+pub spec fn Cutting.follows(self, sheet: Sheet, steps: [Step]) -> Bool {
+  @sheet == sheet
+    and @passes.map(pass => pass.cut) == cuts_in(steps)
+    and @parts == parts_in(steps)
+    and @offcuts == offcuts_in(steps)
+}
+
 pub fn replay(reading: Reading) -> Cutting {
-  claim if succeeds { result.sheet == reading.sheet and result.loose.is_empty() }
+  claim if succeeds {
+    result.follows(reading.sheet, reading.steps) and result.loose.is_empty()
+  }
 
   var cutting = Cutting { sheet: reading.sheet, loose: [reading.sheet.whole()] }
-  for step in reading.steps {
+  for index, step in reading.steps {
+    invariant cutting.follows(reading.sheet, reading.steps[..index])
+
     match step {
       :cut(cut) => cutting.make_cut(cut)
       :part(part) => cutting.take_part(part)
@@ -115,8 +139,6 @@ fn sides(cut: Cut, piece: Rect) -> List<Rect> {
 
 // A saw file works on its newest pieces, at their low ends, so each search starts from the end.
 fn Cutting.make_cut(edit self, cut: Cut) {
-  claim @sheet == old @sheet
-
   index =
     @loose.find_last_where(piece => can_cut(cut, piece, @sheet.blade)) else fail Impossible.cut
   piece = @loose.remove(index)
@@ -125,16 +147,12 @@ fn Cutting.make_cut(edit self, cut: Cut) {
 }
 
 fn Cutting.take_part(edit self, take part: Part) {
-  claim @sheet == old @sheet
-
   index = @loose.find_last_where(piece => piece == part.rect) else fail Impossible.piece_not_free
   _ = @loose.remove(index)
   @parts.push(part)
 }
 
 fn Cutting.take_offcut(edit self, offcut: Rect) {
-  claim @sheet == old @sheet
-
   index = @loose.find_last_where(piece => piece == offcut) else fail Impossible.piece_not_free
   _ = @loose.remove(index)
   @offcuts.push(offcut)

@@ -1,0 +1,58 @@
+import ./layout { Sheet }
+import ./samples { nested_layout, rect, row_layout, small_file, small_layout }
+
+test "simple rows go through both writers" (seed: u64) {
+  expect make(row_layout(seed)).is_simple_rows
+}
+
+test "every nested layout gets a program whose areas add up" (seed: u64) {
+  layout = nested_layout(seed)
+  areas = make(layout).cutting.areas()
+  expect areas.parts == layout.parts.sum(part => part.rect.x.size * part.rect.y.size)
+  expect areas.parts + areas.offcuts + areas.sawdust == layout.sheet.length * layout.sheet.width
+}
+
+test "a row of two widths is too much for the old writer, but not for the new" {
+  expect not make(small_layout([rect(0, 0, 10, 10), rect(13, 0, 10, 9)])).is_simple_rows
+}
+
+fn one_part() -> Layout { small_layout([rect(0, 10, 20, 30)]) }
+
+test "a file that differs from the drawing in any way fails the check" {
+  right = small_file(["1 WASTE 000010", "1 STRIP 000030", "2 PART 000020 - p0"])
+  expect read_back(right, one_part(), :new_writer) succeeds
+
+  wrong = each(
+    small_file(["1 WASTE 000010", "1 STRIP 000030", "2 PART 000021 - p0"]),
+    small_file(["1 WASTE 000011", "1 STRIP 000030", "2 PART 000020 - p0"]),
+    small_file(["1 WASTE 000010", "1 STRIP 000030", "2 PART 000020 A p0"]),
+    small_file(["1 WASTE 000010", "1 STRIP 000030", "2 PART 000020 - p1"]),
+    small_file(["1 WASTE 000010", "1 STRIP 000030"]),
+    small_file(["1 WASTE 000010", "1 STRIP 000030", "2 PART 000020 - p0", "2 PART 000020 - p0"]),
+  )
+  expect read_back(wrong, one_part(), :new_writer) fails FailedCheck.not_as_drawn(:new_writer)
+}
+
+test "a file for another blade fails the check" {
+  layout = Layout { ..small_layout([]), sheet: Sheet { ..samples.small_sheet(), blade: 4 } }
+  expect read_back(small_file([]), layout, :new_writer) fails FailedCheck.not_as_drawn(:new_writer)
+}
+
+test "a fault in the old writer is caught" {
+  Legacy.write_rows.answer_next("rubbish")
+  expect make(one_part()) fails FailedCheck.unreadable(:old_writer, _)
+
+  Legacy.write_rows.answer_next(small_file([]))
+  expect make(one_part()) fails FailedCheck.not_as_drawn(:old_writer)
+
+  // This makes the same part, by other cuts.
+  Legacy.write_rows.answer_next(small_file([
+    "1 WASTE 000005", "1 WASTE 000005", "1 STRIP 000030", "2 PART 000020 - p0",
+  ]))
+  expect make(one_part()) fails FailedCheck.writers_differ
+}
+
+test "a fault in the old reader is caught" {
+  Legacy.read.answer_next(legacy.Reading { sheet: one_part().sheet, steps: [] })
+  expect make(one_part()) fails FailedCheck.impossible(:new_writer, :piece_left_over)
+}
