@@ -1,20 +1,32 @@
+// panelsaw write LAYOUT [--out FILE]
 // panelsaw read FILE
 import cli
 import io
 import system
 import ./cutting
+import ./layout { Layout }
+import ./layout_file
 import ./legacy { Legacy }
+import ./planner
+import ./program { Program }
 import ./report
 
 // Writes and reads a panel saw's programs.
 data Options { command: Command }
 
 type Command =
-  | read(file: cli.FileOrDash)  // list a saw file's cuts, parts and offcuts
+  | write(layout: cli.FileOrDash, Write)  // turn a drawn layout into a saw file
+  | read(file: cli.FileOrDash)            // list a saw file's cuts, parts and offcuts
+
+data Write {
+  out: cli.File?,  // save the saw file here, and don't print it
+}
 
 Options is cli.Cli { command as "COMMAND" }
+Write is cli.Cli { out as "-o --out FILE" }
 
 table Trouble  | exit_code: u8 {
+  obstructed   | 1
   bad_input    | 2
   lost_output  | 3
   failed_check | 4
@@ -30,10 +42,64 @@ fn read_input(file: cli.FileOrDash) -> Text {
   bytes.into_text() else fail Failure { trouble: :bad_input, message: "{file.text()} isn't UTF-8" }
 }
 
-fn write_output(text: Str) {
-  io.with_stdout(add => add(text)) catch e {
-    fail Failure { trouble: :lost_output, message: "couldn't write the output: {e}" }
+fn lost_output(reason: io.Error) -> Failure {
+  Failure { trouble: :lost_output, message: "couldn't write the output: {reason}" }
+}
+
+fn print(text: Str) {
+  io.write_stdout(text) catch e { fail lost_output(e) }
+}
+
+fn read_layout(file: cli.FileOrDash) -> Layout {
+  layout_file.parse(read_input(file)) catch layout_file.BadLayout(e) {
+    place = if e.line_number is some(number) { "{file.text()}:{number}" } else { file.text() }
+    fail Failure { trouble: :bad_input, message: "{place}: {e.mistake.message}" }
   }
+}
+
+fn make_program(layout: Layout) -> Program {
+  program.make(layout) catch e {
+    match e {
+      planner.Obstructed(obstructed) => {
+        io.print_error(report.obstacle_list(obstructed.obstacles, layout.sheet).trim_end())
+        fail Failure { trouble: :obstructed, message: "this layout can't be cut" }
+      }
+      program.FailedCheck(check) => fail Failure {
+        trouble: :failed_check,
+        message: "internal fault: {report.failed_check(check)}",
+      }
+    }
+  }
+}
+
+fn deliver(file: Str, out: cli.File?) {
+  io.save_or_print(out?.path(), add => add(file)) catch e { fail lost_output(e) }
+}
+
+fn refuse_to_replace(input: cli.FileOrDash, out: cli.File?) {
+  (some(drawing), some(target)) = (input.file(), out) else return
+  is_same = io.is_same_file(drawing.path(), target.path()) catch e { fail lost_output(e) }
+  if is_same {
+    fail Failure { trouble: :bad_input, message: "--out would replace the layout" }
+  }
+}
+
+fn write_program(input: cli.FileOrDash, out: cli.File?) {
+  // Nothing is saved or printed for the saw, unless it was read back as it was drawn.
+  claim before deliver(file, _) {
+    any read_layout(_) returned drawn {
+      any program.make(layout) returned made { layout == drawn and made.file == file }
+    }
+  }
+
+  claim never uses Stdout except [deliver]
+  claim never uses files except [read_layout, refuse_to_replace, deliver]
+
+  layout = read_layout(input)
+  refuse_to_replace(input, out)
+  made = make_program(layout)
+  deliver(made.file, out)
+  io.print_error(report.summary(made))
 }
 
 fn list_cuts(file: cli.FileOrDash) {
@@ -45,11 +111,12 @@ fn list_cuts(file: cli.FileOrDash) {
     fail Failure { trouble: :failed_check, message: "the old reader went wrong: {e.message}" }
   }
 
-  write_output(report.cut_list(replayed))
+  print(report.cut_list(replayed))
 }
 
 fn run(command: Command) {
   match command {
+    :write(layout, options) => write_program(layout, options.out)
     :read(file) => list_cuts(file)
   }
 }

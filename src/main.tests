@@ -1,6 +1,6 @@
 // These tests run the real main, and the real C code, on a simulated machine.
-import server/scenarios { CommandResult, run_command, write_file }
-import ./samples { small_file, two_sides_file }
+import server/scenarios { CommandResult, check_all_or_nothing, read_file, run_command, write_file }
+import ./samples { small_file, two_sides_file, two_sides_text }
 
 fn with_tool(scene: fn()) { scenarios.run(main, autostart: false, scene) }
 
@@ -45,5 +45,98 @@ test "read refuses a file that's missing, damaged or not text" with scenarios {
     expect run_command("read missing") == refused(2, `"missing": no such file or folder`)
     expect run_command("read damaged") == refused(2, "damaged:9: the checksum doesn't match")
     expect run_command("read latin1") == refused(2, "latin1 isn't UTF-8")
+  })
+}
+
+const two_sides_summary = """
+  2 parts, 7 offcuts, 8 cuts. Read back as drawn, and the same as the old writer's.
+  Parts      806,400.00 mm²
+  Offcuts  2,133,984.00 mm²
+  Sawdust     36,416.00 mm²
+  Sheet    2,976,800.00 mm²
+
+  """
+
+test "write prints or saves the saw file, and sums it up on standard error" with scenarios {
+  with_tool(() => {
+    write_file("sides", two_sides_text)
+    expect run_command("write -", input: two_sides_text)
+      == CommandResult { stdout: two_sides_file, stderr: two_sides_summary }
+    expect run_command("write sides -o sides.saw") == CommandResult { stderr: two_sides_summary }
+    expect read_file("sides.saw") == two_sides_file
+  })
+}
+
+test "write names every kind of obstacle, and leaves an earlier file alone" with scenarios {
+  layout = """
+    sheet 1000 1000 x
+    blade 3.2
+    trim 10
+    part 5 10 100 50 none In the trim
+    part 950 10 100 50 none Too long
+    part 10 100 100 50 y Crossed
+    part 10 200 100 50 x Shelf
+    part 112 200 100 50 x Shelf
+    part 10 300 100 50 x Under
+    part 50 320 100 50 x Over
+    part 10 500 200 100 x South
+    part 220 500 100 200 x East
+    part 120 710 200 100 x North
+    part 10 610 100 200 x West
+    part 120 610 90 90 x Bystander
+    """
+  expected = """
+    This part runs into the trim:
+      In the trim: 100 x 50 at 5, 10
+    This part runs off the sheet:
+      Too long: 100 x 50 at 950, 10
+    This part's grain is y, but the sheet's is x:
+      Crossed: 100 x 50 at 10, 100
+    These parts are 2 apart, and the blade needs 3.2:
+      Shelf: 100 x 50 at 10, 200
+      Shelf: 100 x 50 at 112, 200
+    These parts overlap:
+      Under: 100 x 50 at 10, 300
+      Over: 100 x 50 at 50, 320
+    No edge-to-edge cut can separate these parts:
+      South: 200 x 100 at 10, 500
+      East: 100 x 200 at 220, 500
+      West: 100 x 200 at 10, 610
+      North: 200 x 100 at 120, 710
+    panelsaw: this layout can't be cut
+
+    """
+  with_tool(() => {
+    write_file("a.saw", "earlier")
+    expect run_command("write - -o a.saw", input: layout)
+      == CommandResult { exit_code: 1, stderr: expected }
+    expect read_file("a.saw") == "earlier"
+  })
+}
+
+test "write says where a layout has a mistake" with scenarios {
+  with_tool(() => {
+    write_file("a", "sheet 10 10 x\nblade 0")
+    write_file("b", "sheet 10 10 x\nblade 3")
+    expect run_command("write a") == refused(2, "a:2: a size can't be 0")
+    expect run_command("write b") == refused(2, "b: there's no trim line")
+  })
+}
+
+test "write won't replace its own layout, and reports a file that it can't save" with scenarios {
+  with_tool(() => {
+    write_file("sides", two_sides_text)
+    expect run_command("write sides -o ./sides") == refused(2, "--out would replace the layout")
+    expect read_file("sides") == two_sides_text
+    expect run_command("write sides -o nowhere/a.saw")
+      == refused(3, `couldn't write the output: "nowhere/a.saw": no such file or folder`)
+  })
+}
+
+test "whatever fails, the saw file is the old one or the whole new one" with scenarios {
+  with_tool(() => {
+    write_file("sides", two_sides_text)
+    write_file("a.saw", small_file([]))
+    check_all_or_nothing("write sides -o a.saw", reads: ["read a.saw"])
   })
 }

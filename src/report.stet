@@ -2,6 +2,9 @@
 import unicode
 import ./cutting { Cutting, Pass }
 import ./geometry { Axis, Millimetres, Rect }
+import ./layout { Part, Sheet }
+import ./obstacles { Obstacle }
+import ./program { FailedCheck, Program, Writer }
 
 type SquareMillimetres = Decimal(2)
 
@@ -67,4 +70,67 @@ pub fn cut_list(cutting: Cutting) -> Text {
     area_table(cutting),
   ]
   sections.join("\n")
+}
+
+pub fn summary(program: Program) -> Text {
+  cutting = program.cutting
+  counts: List<Text> = [
+    cutting.parts.size.with_noun("part", "parts"),
+    cutting.offcuts.size.with_noun("offcut", "offcuts"),
+    cutting.passes.size.with_noun("cut", "cuts"),
+  ]
+  comparison = if program.is_simple_rows { ", and the same as the old writer's" } else { "" }
+  "{counts.join(", ")}. Read back as drawn{comparison}.\n{area_table(cutting).trim_end()}"
+}
+
+// Two parts may have the same label, so each comes with its place.
+fn part_line(part: Part) -> Text {
+  "  {part.label}: {size_of(part.rect)} at {corner_of(part.rect)}\n"
+}
+
+// How far apart two rectangles are, in the direction with more room. It's negative if they overlap.
+fn widest_gap(a: Rect, b: Rect) -> Int {
+  max(
+    max(a.x.start - b.x.end(), b.x.start - a.x.end()),
+    max(a.y.start - b.y.end(), b.y.start - a.y.end()),
+  )
+}
+
+fn knot_heading(parts: [Part], sheet: Sheet) -> Text {
+  [first, second] = parts else return "No edge-to-edge cut can separate these parts"
+  gap = widest_gap(first.rect, second.rect)
+  if gap < 0 { return "These parts overlap" }
+  "These parts are {mm(gap)} apart, and the blade needs {mm(sheet.blade)}"
+}
+
+fn obstacle_text(obstacle: Obstacle, sheet: Sheet) -> Text {
+  match obstacle {
+    :outside(part) => {
+      place = if sheet.whole().contains(part.rect) { "into the trim" } else { "off the sheet" }
+      "This part runs {place}:\n{part_line(part)}"
+    }
+    :against_grain(part) => {
+      (drawn, actual) = (grain_name(part.grain), grain_name(sheet.grain))
+      "This part's grain is {drawn}, but the sheet's is {actual}:\n{part_line(part)}"
+    }
+    :knot(parts) => "{knot_heading(parts, sheet)}:\n{parts.map(part_line).join("")}"
+  }
+}
+
+pub fn obstacle_list(found: [Obstacle], sheet: Sheet) -> Text {
+  found.map(obstacle => obstacle_text(obstacle, sheet)).join("")
+}
+
+table file_of(writer: Writer) -> Str {
+  :old_writer => "the old writer's file"
+  :new_writer => "the new writer's file"
+}
+
+pub fn failed_check(check: FailedCheck) -> Text {
+  match check {
+    :unreadable(writer, e) => "{file_of(writer)} can't be read at line {e.line_number}: {e.reason}"
+    :impossible(writer, e) => "{file_of(writer)} can't be sawn: {e.message}"
+    :not_as_drawn(writer) => "{file_of(writer)} doesn't read back as drawn"
+    :writers_differ => "the new writer's file isn't the same as the old writer's"
+  }
 }

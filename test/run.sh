@@ -20,6 +20,25 @@ expect_text() {
 
 printf '%s\r\n' 'PANELSAW 1' 'SHEET 024400 012200 X' 'BLADE 000032' 'TRIM 000100' '1 STRIP 005600' \
   '2 PART 007200 A Left side' '2 WASTE 000500' '2 PART 007200 A Right side' 'END E4ECF39C' > sides.saw
+cat > sides.txt <<LAYOUT
+sheet 2440 1220 x
+blade 3.2
+trim 10
+part 10 10 720 560 x Left side
+part 783.2 10 720 560 x Right side
+LAYOUT
+
+expect_exit 0 "$PROGRAM" write sides.txt
+cmp out sides.saw
+expect_text err "the same as the old writer's"
+expect_exit 0 "$PROGRAM" write - --out saved.saw < sides.txt
+cmp saved.saw sides.saw
+
+sed 's/783.2/733.1/' sides.txt > tight.txt
+expect_exit 1 "$PROGRAM" write tight.txt
+expect_text err 'These parts are 3.1 apart, and the blade needs 3.2'
+test ! -s out
+
 expect_exit 0 "$PROGRAM" read sides.saw
 expect_text out 'Right side  720 x 560  783.2, 10  x'
 
