@@ -49,3 +49,25 @@ test "no wood goes missing" {
     :offcut(rect(0, 0, 100, 10)),
   ]) fails Impossible.piece_left_over
 }
+
+type RecordKind = strip | part | waste
+type SmallSize = Int where 1 <= it <= 80
+type SmallLevel = Int where 1 <= it <= 4
+type SmallTrim = Int where 0 <= it <= 8
+
+test "any file that the old reader accepts can be sawn" (
+  records: List<(SmallLevel, RecordKind, SmallSize)>,
+  trim: SmallTrim,
+) {
+  var lines = List<Text>()
+  for (level, kind, size) in records {
+    label = if kind is :part { " P a" } else { "" }
+    lines.push("{level} {kind.name.upper_ascii()} {size.zero_pad(6)}{label}")
+    reading = Legacy.read(samples.small_file(lines.map(line => line[..]), trim)) catch _ {
+      _ = lines.pop()  // That record doesn't fit, so go on without it.
+      continue
+    }
+
+    expect replay(reading) succeeds
+  }
+}
