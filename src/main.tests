@@ -140,3 +140,11 @@ test "whatever fails, the saw file is the old one or the whole new one" with sce
     check_all_or_nothing("write sides -o a.saw", reads: ["read a.saw"])
   })
 }
+
+test "if a check fails, the saw gets nothing" with scenarios {
+  with_tool(() => {
+    Legacy.write_rows.answer_next(small_file([]))
+    expect run_command("write -", input: two_sides_text)
+      == refused(4, "internal fault: the old writer's file doesn't read back as drawn")
+  })
+}

@@ -1,5 +1,6 @@
 // Makes a layout's saw program, and checks both writers through the old reader.
 import ./cutting { Cutting }
+import ./geometry { are_apart }
 import ./layout { Layout, Part }
 import ./legacy { Legacy }
 import ./planner
@@ -54,6 +55,13 @@ pub fn make(layout: Layout) -> Program {
   claim if succeeds {
     any Legacy.read(text) returned reading {
       text == result.file and result.cutting.follows(reading.sheet, reading.steps)
+    }
+  }
+
+  // The blade never touches anything that was drawn.
+  claim if succeeds {
+    every pass in result.cutting.passes {
+      every part in layout.parts { are_apart(pass.cut.kerf, part.rect) }
     }
   }
 
