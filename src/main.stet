@@ -47,7 +47,7 @@ fn lost_output(reason: io.Error) -> Failure {
 }
 
 fn print(text: Str) {
-  io.write_stdout(text) catch e { fail lost_output(e) }
+  io.with_stdout(add => add(text)) catch e { fail lost_output(e) }
 }
 
 fn read_layout(file: cli.FileOrDash) -> Layout {

@@ -1,5 +1,7 @@
 // These tests run the real main, and the real C code, on a simulated machine.
-import server/scenarios { CommandResult, check_all_or_nothing, read_file, run_command, write_file }
+import server/scenarios {
+  CommandResult, check_all_or_nothing, read_file, run_command, start_command, write_file,
+}
 import ./samples { small_file, two_sides_file, two_sides_text }
 
 fn with_tool(scene: fn()) { scenarios.run(main, autostart: false, scene) }
@@ -146,5 +148,14 @@ test "if a check fails, the saw gets nothing" with scenarios {
     Legacy.write_rows.answer_next(small_file([]))
     expect run_command("write -", input: two_sides_text)
       == refused(4, "internal fault: the old writer's file doesn't read back as drawn")
+  })
+}
+
+test "read ends quietly if its output is closed, as by head" with scenarios {
+  with_tool(() => {
+    write_file("a.saw", two_sides_file)
+    process = start_command("read a.saw")
+    process.close_output()
+    expect process.wait_for_exit(1m) == 141
   })
 }
