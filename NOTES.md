@@ -17,3 +17,17 @@
 5. A layout of simple rows gives the same file as the old writer did, byte for byte.
 6. My layout is only refused if it can't be cut, and the parts that are named really are in the way.
 7. I never get a file that the old reader hasn't read back correctly.
+
+## Other rules that a user would notice
+- A measurement that's finer than 0.1 mm is refused, and never rounded. Enter a 3.175 blade as 3.2.
+- A part whose grain is drawn across the sheet's is an obstacle. On a sheet with no grain, a part
+  may have either, and keeps it in the file.
+- Each piece is cut at every gap, from its low end. The sheet is ripped first wherever it can be.
+  No attempt is made to save cuts or to leave larger offcuts.
+- Every piece of waste that the blade doesn't consume counts as an offcut, however small, including
+  what's trimmed off.
+- Each group of parts that's locked together is reported by one obstacle. Mending that may uncover
+  another in the same group.
+- Parts may share a label. A layout with no parts gives a program that only trims the sheet.
+- `--out` replaces its file whole or not at all, and can't name the layout. If a layout is refused,
+  an earlier file of that name is left as it was.

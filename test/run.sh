@@ -42,6 +42,12 @@ test ! -s out
 expect_exit 0 "$PROGRAM" read sides.saw
 expect_text out 'Right side  720 x 560  783.2, 10  x'
 
+examples=$(dirname "$0")/../examples
+expect_exit 0 "$PROGRAM" write "$examples/cabinet.txt"
+expect_text err '8 parts, 10 offcuts, 17 cuts. Read back as drawn.'
+expect_exit 1 "$PROGRAM" write "$examples/pinwheel.txt"
+expect_text err 'No edge-to-edge cut can separate these parts'
+
 expect_exit 2 "$PROGRAM" read missing
 expect_text err 'no such file or folder'
 
