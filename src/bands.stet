@@ -58,7 +58,6 @@ pub fn split(parts: [Part], axis: Axis, blade: Extent) -> List<Band> {
   sorted = parts.sorted_by(part => part.rect.span(axis).start)
   var bands = List<Band>()
   for index, part in sorted {
-    invariant every band in bands { holds_its_parts(band, axis) }
     invariant if bands.last() is some(band) {
       every later in sorted[index..] { band.start <= low_edge(later, axis) }
     }

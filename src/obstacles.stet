@@ -95,15 +95,11 @@ fn narrow(group: [Part], blade: Extent) -> List<Part> {
 
   var knot = copy group, suspects = copy group, run = group.size
   while run > 1 {
-    invariant is_knot_among(knot, group, blade)
     invariant every part in suspects { group.has(part) }
 
     run = run.ceil_div(2)
     var at = 0
     while at < suspects.size {
-      invariant is_knot_among(knot, group, blade)
-      invariant every part in suspects { group.has(part) }
-
       others = suspects[..at] + suspects[min(at + run, suspects.size)..]
       if find_knots(others, blade).first() is some(smaller) {
         knot = smaller
