@@ -1,5 +1,5 @@
 import ./layout { Sheet }
-import ./samples { nested_layout, rect, row_layout, small_file, small_layout }
+import ./samples { nested_layout, part, rect, row_layout, small_file, small_layout }
 
 test "simple rows go through both writers" (seed: u64) {
   expect make(row_layout(seed)).is_simple_rows
@@ -10,6 +10,38 @@ test "every nested layout gets a program whose areas add up" (seed: u64) {
   areas = make(layout).cutting.areas()
   expect areas.parts == layout.parts.sum(part => part.rect.x.size * part.rect.y.size)
   expect areas.parts + areas.offcuts + areas.sawdust == layout.sheet.length * layout.sheet.width
+}
+
+test "rows and nested layouts get a program with any sheet, blade and trim" (
+  sheet: Sheet,
+  seed: u64,
+) {
+  expect make(row_layout(seed, sheet)).is_simple_rows
+  expect make(nested_layout(seed, sheet)) succeeds
+}
+
+test "every blade and every trim up to 50 mm gets a program" {
+  for blade in 1..=501 {
+    trim = blade * 100 % 501  // This visits each of 0 to 500 once.
+    sheet = Sheet { length: 28_000, width: 20_700, grain: :x, blade, trim }
+    expect make(row_layout(u64(blade), sheet)).is_simple_rows
+
+    // These touch the trim on all four edges, and are just a blade apart.
+    (length, width) = (sheet.length - 2 * trim, sheet.width - 2 * trim)
+    beside = trim + 6000 + blade
+    parts = [
+      part("Side", rect(trim, trim, 6000, width), :x),
+      part("Top", rect(beside, trim, length - 6000 - blade, 6000), :x),
+      part("Door", rect(beside, beside, 7200, 4500)),
+    ]
+    expect make(Layout { sheet, parts }).cutting.parts == parts
+  }
+}
+
+test "the smallest parts can be cut from the far corners of the largest sheet" {
+  sheet = Sheet { length: 999_999, width: 999_999, grain: none, blade: each(1, 999_997), trim: 0 }
+  parts = [part("Near", rect(0, 0, 1, 1)), part("Far", rect(999_998, 999_998, 1, 1))]
+  expect make(Layout { sheet, parts }).cutting.parts == parts
 }
 
 test "a row of two widths is too much for the old writer, but not for the new" {

@@ -116,17 +116,21 @@ fn random_spans(edit rng: random.Rng, room: Span, blade: Int) -> List<Span> {
 
 fn random_grain(edit rng: random.Rng) -> Axis? { Axis.all.get(rng.below(3)) }
 
-// Divides a sheet into strips within strips, and lists the parts in no order.
-fn divided_layout(seed: u64, levels: Int) -> Layout {
-  var rng = random.new(seed)
-  sheet = Sheet {
+// With so thin a blade and trim, margins often match one of them exactly.
+fn thin_blade_sheet(edit rng: random.Rng) -> Sheet {
+  Sheet {
     length: 30 + rng.below(30_000),
     width: 30 + rng.below(20_000),
     grain: random_grain(edit rng),
     blade: 1 + rng.below(6),
     trim: rng.below(10),
   }
+}
 
+// Divides a sheet into strips within strips, and lists the parts in no order.
+fn divided_layout(seed: u64, chosen_sheet: Sheet?, levels: Int) -> Layout {
+  var rng = random.new(seed)
+  sheet = chosen_sheet else thin_blade_sheet(edit rng)
   var pieces: List<Rect> = [sheet.usable()]
   for level in 0..levels {
     axis: Axis = if level % 2 == 0 { :y } else { :x }
@@ -155,5 +159,5 @@ fn divided_layout(seed: u64, levels: Int) -> Layout {
   Layout { sheet, parts }
 }
 
-pub fn row_layout(seed: u64) -> Layout { divided_layout(seed, 2) }
-pub fn nested_layout(seed: u64) -> Layout { divided_layout(seed, 9) }
+pub fn row_layout(seed: u64, sheet: Sheet? = none) -> Layout { divided_layout(seed, sheet, 2) }
+pub fn nested_layout(seed: u64, sheet: Sheet? = none) -> Layout { divided_layout(seed, sheet, 9) }
