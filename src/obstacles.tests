@@ -1,25 +1,6 @@
 import ./geometry { Axis, Rect }
+import ./model { can_be_cut }
 import ./samples { part, pinwheel, rect, scattered_layout, small_layout, small_sheet, two_sides }
-
-// The slow model. It tries every sequence of cuts, with the blade just past each part in turn.
-fn can_be_cut(rects: [Rect], blade: Int) -> Bool {
-  if rects.size < 2 { return true }
-  for is_rip in [true, false] {
-    spans = rects.map(rect => if is_rip { rect.y } else { rect.x })
-    for at in Set.of(spans.map(span => span.start + span.size)) {
-      var low = List<Rect>(), high = List<Rect>()
-      for index, span in spans {
-        if span.start + span.size <= at { low.push(rects[index]) }
-        if span.start >= at + blade { high.push(rects[index]) }
-      }
-
-      is_clean = not high.is_empty() and low.size + high.size == rects.size
-      if is_clean and can_be_cut(low, blade) and can_be_cut(high, blade) { return true }
-    }
-  }
-
-  false
-}
 
 fn knot_labels(rects: [Rect]) -> List<Text> {
   find(small_layout(rects)).map(obstacle => {

@@ -161,3 +161,47 @@ fn divided_layout(seed: u64, chosen_sheet: Sheet?, levels: Int) -> Layout {
 
 pub fn row_layout(seed: u64, sheet: Sheet? = none) -> Layout { divided_layout(seed, sheet, 2) }
 pub fn nested_layout(seed: u64, sheet: Sheet? = none) -> Layout { divided_layout(seed, sheet, 9) }
+
+pub type ShopBlade = Int where 1 <= it <= 200
+
+// A scattered layout, enlarged until its narrowest gaps are about as wide as this blade.
+pub fn enlarged_layout(seed: u64, blade: ShopBlade) -> Layout {
+  small = scattered_layout(seed)
+  scale = max((blade + 1) / 3, 1)
+  parts = small.parts.map(drawn => {
+    Rect { x, y } = drawn.rect
+    part(drawn.label, rect(x.start * scale, y.start * scale, x.size * scale, y.size * scale))
+  })
+
+  trim = small.sheet.trim * scale
+  Layout {
+    sheet: Sheet { length: 100 * scale, width: 80 * scale, grain: none, blade, trim },
+    parts,
+  }
+}
+
+// Moves or stretches a span by the least that can be drawn.
+fn nudged(edit rng: random.Rng, span: Span) -> Span {
+  Span {
+    start: Length.of(span.start + rng.below(3) - 1) else span.start,
+    size: Extent.of(span.size + rng.below(2)) else span.size,
+  }
+}
+
+// A few nested parts, after up to three slips of the pencil. Some of those do no harm.
+pub fn misdrawn_layout(seed: u64, sheet: Sheet) -> Layout {
+  var rng = random.new(~seed), layout = divided_layout(seed, sheet, 4)
+  edit parts = layout.parts
+  parts.truncate(7)
+  for _ in 0..min(rng.below(4), parts.size) {
+    index = rng.below(parts.size)
+    match rng.below(6) {
+      0 => parts.push(parts[index])
+      1 => parts[index].grain = random_grain(edit rng)
+      2 | 3 => parts[index].rect.x = nudged(edit rng, parts[index].rect.x)
+      else => parts[index].rect.y = nudged(edit rng, parts[index].rect.y)
+    }
+  }
+
+  layout
+}
