@@ -1,4 +1,6 @@
 // Finds every gap in a group of parts that the blade can run through, in one direction.
+part proofs/bands
+
 import ./geometry { Axis, Extent, Length }
 import ./layout { Part }
 
@@ -9,6 +11,11 @@ spec fn low_edge(part: Part, axis: Axis) -> Int { part.rect.span(axis).start }
 
 spec fn high_edge(part: Part, axis: Axis) -> Int {
   low_edge(part, axis) + part.rect.span(axis).size
+}
+
+// Each chosen part is one of `parts`, and none is chosen more often than it's there.
+pub spec fn is_among(chosen: [Part], parts: [Part]) -> Bool {
+  every part in chosen { chosen.count_of(part) <= parts.count_of(part) }
 }
 
 // A cut that takes the wood from `at` to `at + blade` would take some of a part.
@@ -48,6 +55,9 @@ pub fn split(parts: [Part], axis: Axis, blade: Extent) -> List<Band> {
     every part in band.parts { parts.has(part) }
   }
 
+  claim is_permutation(result.flat_map(band => band.parts), parts)
+  claim every band in result { is_among(band.parts, parts) }
+
   // The blade fits between each band and the next, without touching a part.
   claim every band in result { holds_its_parts(band, axis) }
   claim every i in 1..result.size { result[i - 1].end + blade <= result[i].start }
@@ -62,6 +72,7 @@ pub fn split(parts: [Part], axis: Axis, blade: Extent) -> List<Band> {
       every later in sorted[index..] { band.start <= low_edge(later, axis) }
     }
 
+    invariant bands.flat_map(band => band.parts) == sorted[..index]
     invariant bands.is_empty() == (index == 0)
     invariant if bands.size == 1 {
       bands[0].parts == sorted[..index] and is_solid(bands[0], parts, axis, blade)
@@ -76,5 +87,6 @@ pub fn split(parts: [Part], axis: Axis, blade: Extent) -> List<Band> {
     }
   }
 
+  proof bands_are_among(bands, parts)
   bands
 }

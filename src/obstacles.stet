@@ -1,5 +1,5 @@
 // Finds the parts that stop a layout from being cut.
-import ./bands { is_inseparable }
+import ./bands { is_among, is_inseparable }
 import ./geometry { Extent }
 import ./layout { Layout, Part, Sheet }
 
@@ -14,7 +14,7 @@ spec fn is_knot(parts: [Part], blade: Int) -> Bool {
 }
 
 spec fn is_knot_among(knot: [Part], parts: [Part], blade: Int) -> Bool {
-  is_knot(knot, blade) and every part in knot { parts.has(part) }
+  is_knot(knot, blade) and is_among(knot, parts)
 }
 
 spec fn is_outside(part: Part, sheet: Sheet) -> Bool {
@@ -67,10 +67,7 @@ fn find_knots(parts: [Part], blade: Extent) -> List<List<Part>> {
 
   var knots = List<List<Part>>(), groups: List<List<Part>> = [copy parts]
   while groups.pop() is some(group) {
-    invariant every waiting in groups {
-      every part in waiting { parts.has(part) }
-    }
-
+    invariant every waiting in groups { is_among(waiting, parts) }
     invariant every knot in knots { is_knot_among(knot, parts, blade) }
 
     if group.size < 2 { continue }
@@ -95,12 +92,15 @@ fn narrow(group: [Part], blade: Extent) -> List<Part> {
 
   var knot = copy group, suspects = copy group, run = group.size
   while run > 1 {
-    invariant every part in suspects { group.has(part) }
+    invariant is_among(suspects, group) and is_knot_among(knot, group, blade)
 
     run = run.ceil_div(2)
     var at = 0
     while at < suspects.size {
+      invariant is_among(suspects, group) and is_knot_among(knot, group, blade)
+
       others = suspects[..at] + suspects[min(at + run, suspects.size)..]
+      prove is_among(others, suspects)
       if find_knots(others, blade).first() is some(smaller) {
         knot = smaller
         suspects = others
