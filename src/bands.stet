@@ -42,9 +42,15 @@ spec fn holds_its_parts(band: Band, axis: Axis) -> Bool {
   }
 }
 
-// Any cut that starts in the band hits one of `parts`.
-spec fn is_solid(band: Band, parts: [Part], axis: Axis, blade: Int) -> Bool {
-  every at in band.start..band.end { hits_a_part(parts, axis, at, blade) }
+// Any cut that starts in the band hits one of its parts.
+spec fn is_solid(band: Band, axis: Axis, blade: Int) -> Bool {
+  every at in band.start..band.end { hits_a_part(band.parts, axis, at, blade) }
+}
+
+spec fn are_a_blade_apart(bands: [Band], blade: Int) -> Bool {
+  every high in 0..bands.size {
+    every low in 0..high { bands[low].end + blade <= bands[high].start }
+  }
 }
 
 // Returns the bands in rising order along `axis`.
@@ -60,10 +66,20 @@ pub fn split(parts: [Part], axis: Axis, blade: Extent) -> List<Band> {
 
   // The blade fits between each band and the next, without touching a part.
   claim every band in result { holds_its_parts(band, axis) }
-  claim every i in 1..result.size { result[i - 1].end + blade <= result[i].start }
+  claim are_a_blade_apart(result, blade)
 
   // If there's a gap, it's found.
   claim if result.size == 1 { is_inseparable(parts, axis, blade) }
+  claim every band in result {
+    not band.parts.is_empty() and is_inseparable(band.parts, axis, blade)
+  }
+
+  // Parts that no cut can separate stay together.
+  claim every group: List<Part> {
+    if not group.is_empty() and is_among(group, parts) and is_inseparable(group, axis, blade) {
+      any band in result { is_among(group, band.parts) }
+    }
+  }
 
   sorted = parts.sorted_by(part => part.rect.span(axis).start)
   var bands = List<Band>()
@@ -74,9 +90,10 @@ pub fn split(parts: [Part], axis: Axis, blade: Extent) -> List<Band> {
 
     invariant bands.flat_map(band => band.parts) == sorted[..index]
     invariant bands.is_empty() == (index == 0)
-    invariant if bands.size == 1 {
-      bands[0].parts == sorted[..index] and is_solid(bands[0], parts, axis, blade)
-    }
+    invariant if bands.size == 1 { bands[0].parts == sorted[..index] }
+    invariant every band in bands { not band.parts.is_empty() and holds_its_parts(band, axis) }
+    invariant every band in bands { is_solid(band, axis, blade) }
+    invariant are_a_blade_apart(bands, blade)
 
     span = part.rect.span(axis)
     if edit bands.last() is some(band) and span.start < band.end + blade {
@@ -88,5 +105,21 @@ pub fn split(parts: [Part], axis: Axis, blade: Extent) -> List<Band> {
   }
 
   proof bands_are_among(bands, parts)
+  prove every band in bands { is_inseparable(band.parts, axis, blade) } by {
+    solid_is_inseparable(band, axis, blade)
+  }
+
+  prove if bands.size == 1 { is_inseparable(parts, axis, blade) } by {
+    order_is_ignored(bands[0].parts, parts, axis, blade)
+  }
+
+  prove every group: List<Part> {
+    if not group.is_empty() and is_among(group, parts) and is_inseparable(group, axis, blade) {
+      any band in bands { is_among(group, band.parts) }
+    }
+  } by {
+    stays_together(group, parts, bands, axis, blade)
+  }
+
   bands
 }

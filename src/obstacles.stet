@@ -1,4 +1,6 @@
 // Finds the parts that stop a layout from being cut.
+part proofs/obstacles
+
 import ./bands { is_among, is_inseparable }
 import ./geometry { Extent }
 import ./layout { Layout, Part, Sheet }
@@ -15,6 +17,10 @@ spec fn is_knot(parts: [Part], blade: Int) -> Bool {
 
 spec fn is_knot_among(knot: [Part], parts: [Part], blade: Int) -> Bool {
   is_knot(knot, blade) and is_among(knot, parts)
+}
+
+pub spec fn has_knot(parts: [Part], blade: Int) -> Bool {
+  any knot: List<Part> { is_knot_among(knot, parts, blade) }
 }
 
 spec fn is_outside(part: Part, sheet: Sheet) -> Bool {
@@ -44,6 +50,9 @@ pub fn find(layout: Layout) -> List<Obstacle> {
     }
   }
 
+  // No knot is missed.
+  claim if result.is_empty() { not has_knot(layout.parts, layout.sheet.blade) }
+
   sheet = layout.sheet
   var obstacles = List<Obstacle>()
   for part in layout.parts {
@@ -64,16 +73,25 @@ pub fn find(layout: Layout) -> List<Obstacle> {
 // because any cuts that would have separated a group still separate each side of it.
 fn find_knots(parts: [Part], blade: Extent) -> List<List<Part>> {
   claim every knot in result { is_knot_among(knot, parts, blade) }
+  claim if result.is_empty() { not has_knot(parts, blade) }
 
   var knots = List<List<Part>>(), groups: List<List<Part>> = [copy parts]
   while groups.pop() is some(group) {
     invariant every waiting in groups { is_among(waiting, parts) }
     invariant every knot in knots { is_knot_among(knot, parts, blade) }
+    invariant if has_knot(parts, blade) and knots.is_empty() {
+      any waiting in groups { has_knot(waiting, blade) }
+    }
 
+    proof knot_takes_two(group, blade)
     if group.size < 2 { continue }
 
     var separated = bands.split(group, :y, blade)
     if separated.size == 1 { separated = bands.split(group, :x, blade) }
+    prove if has_knot(group, blade) {
+      any band in separated { has_knot(band.parts, blade) }
+    }
+
     if separated.size == 1 {
       knots.push(group)
     } else {

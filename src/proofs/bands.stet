@@ -24,3 +24,77 @@ proof fn bands_are_among(bands: [Band], parts: [Part]) {
     permutation_count_of(bands.flat_map(each => each.parts), parts, part)
   }
 }
+
+proof fn solid_is_inseparable(band: Band, axis: Axis, blade: Int) {
+  require blade > 0 and holds_its_parts(band, axis) and is_solid(band, axis, blade)
+  claim is_inseparable(band.parts, axis, blade)
+}
+
+proof fn order_is_ignored(parts: [Part], reordered: [Part], axis: Axis, blade: Int) {
+  require is_permutation(parts, reordered) and is_inseparable(parts, axis, blade)
+  claim is_inseparable(reordered, axis, blade)
+
+  prove every part in parts { reordered.has(part) }
+  prove every part in reordered { parts.has(part) }
+}
+
+// A cut that misses an inseparable group leaves all of it on one side.
+pub proof fn stays_on_one_side(group: [Part], axis: Axis, at: Int, blade: Int) {
+  require is_inseparable(group, axis, blade) and not hits_a_part(group, axis, at, blade)
+  claim (every part in group { high_edge(part, axis) <= at })
+    or (every part in group { at + blade <= low_edge(part, axis) })
+}
+
+// A part that only one band has is there as often as it's anywhere.
+proof fn only_band_count(bands: [Band], index: Int, part: Part) {
+  require every other, band in bands { other == index or not band.parts.has(part) }
+  claim bands.flat_map(band => band.parts).count_of(part)
+    == if 0 <= index < bands.size { bands[index].parts.count_of(part) } else { 0 }
+
+  if not bands.is_empty() { only_band_count(bands[..bands.size - 1], index, part) }
+}
+
+proof fn stays_together(group: [Part], parts: [Part], bands: [Band], axis: Axis, blade: Int) {
+  require blade > 0 and are_a_blade_apart(bands, blade)
+  require every band in bands { not band.parts.is_empty() and holds_its_parts(band, axis) }
+  require is_permutation(bands.flat_map(band => band.parts), parts)
+  require not group.is_empty() and is_among(group, parts) and is_inseparable(group, axis, blade)
+  claim any band in bands { is_among(group, band.parts) }
+
+  banded = bands.flat_map(band => band.parts)
+  prove every part in group {
+    any band in bands { band.parts.has(part) }
+  } by {
+    count_of_positive(group, part)
+    permutation_count_of(banded, parts, part)
+    if every band in bands { not band.parts.has(part) } { only_band_count(bands, -1, part) }
+  }
+
+  // The cuts on either side of the first part's band miss the group.
+  index = bands.find_where(band => band.parts.has(group[0])) else return
+  home = bands[index]
+  prove every part in group {
+    home.parts.has(part)
+      or high_edge(part, axis) <= home.start - blade
+      or home.end + blade <= low_edge(part, axis)
+  }
+
+  stays_on_one_side(group, axis, home.start - blade, blade)
+  stays_on_one_side(group, axis, home.end, blade)
+  prove every part in group { home.parts.has(part) }
+  prove every part in group { group.count_of(part) <= home.parts.count_of(part) } by {
+    only_band_count(bands, index, part)
+    permutation_count_of(banded, parts, part)
+  }
+
+  prove is_among(group, home.parts)
+}
+
+pub proof fn among_size(chosen: [Part], parts: [Part]) {
+  require is_among(chosen, parts)
+  claim chosen.size <= parts.size
+
+  last = chosen.last() else return
+  count_of_positive(chosen, last)
+  if parts.find(last) is some(index) { among_size(chosen[..chosen.size - 1], parts.without(index)) }
+}
