@@ -42,6 +42,14 @@ spec fn holds_its_parts(band: Band, axis: Axis) -> Bool {
   }
 }
 
+spec fn is_snug(band: Band, axis: Axis) -> Bool {
+  if band.parts is [part] {
+    band.start == low_edge(part, axis) and band.end == high_edge(part, axis)
+  } else {
+    true
+  }
+}
+
 // Any cut that starts in the band hits one of its parts.
 spec fn is_solid(band: Band, axis: Axis, blade: Int) -> Bool {
   every at in band.start..band.end { hits_a_part(band.parts, axis, at, blade) }
@@ -68,6 +76,9 @@ pub fn split(parts: [Part], axis: Axis, blade: Extent) -> List<Band> {
   claim every band in result { holds_its_parts(band, axis) }
   claim are_a_blade_apart(result, blade)
 
+  // A part that's alone in its band fills it.
+  claim every band in result { is_snug(band, axis) }
+
   // If there's a gap, it's found.
   claim if result.size == 1 { is_inseparable(parts, axis, blade) }
   claim every band in result {
@@ -92,7 +103,7 @@ pub fn split(parts: [Part], axis: Axis, blade: Extent) -> List<Band> {
     invariant bands.is_empty() == (index == 0)
     invariant if bands.size == 1 { bands[0].parts == sorted[..index] }
     invariant every band in bands { not band.parts.is_empty() and holds_its_parts(band, axis) }
-    invariant every band in bands { is_solid(band, axis, blade) }
+    invariant every band in bands { is_solid(band, axis, blade) and is_snug(band, axis) }
     invariant are_a_blade_apart(bands, blade)
 
     span = part.rect.span(axis)

@@ -42,6 +42,8 @@ spec fn is_real(obstacle: Obstacle, layout: Layout) -> Bool {
 }
 
 pub fn find(layout: Layout) -> List<Obstacle> {
+  claim terminates
+
   // No layout is refused without cause.
   claim every obstacle in result { is_real(obstacle, layout) }
   claim if result.is_empty() {
@@ -69,6 +71,9 @@ pub fn find(layout: Layout) -> List<Obstacle> {
   obstacles
 }
 
+// The most groups that cutting up this one can lead to, counting itself.
+spec fn most_groups(group: List<Part>) -> Int { max(2 * group.size - 1, 1) }
+
 // Makes every cut that it can, and returns the groups that are left. It never has to undo a cut,
 // because any cuts that would have separated a group still separate each side of it.
 fn find_knots(parts: [Part], blade: Extent) -> List<List<Part>> {
@@ -77,6 +82,7 @@ fn find_knots(parts: [Part], blade: Extent) -> List<List<Part>> {
 
   var knots = List<List<Part>>(), groups: List<List<Part>> = [copy parts]
   while groups.pop() is some(group) {
+    decreases groups.sum(most_groups)
     invariant every waiting in groups { is_among(waiting, parts) }
     invariant every knot in knots { is_knot_among(knot, parts, blade) }
     invariant if has_knot(parts, blade) and knots.is_empty() {
@@ -95,7 +101,10 @@ fn find_knots(parts: [Part], blade: Extent) -> List<List<Part>> {
     if separated.size == 1 {
       knots.push(group)
     } else {
-      groups.append(separated.map(band => band.parts).reversed())  // The lowest is popped first.
+      smaller = separated.map(band => band.parts).reversed()  // The lowest is popped first.
+      proof splitting_is_progress(group, separated)
+      prove smaller.sum(most_groups) < most_groups(group)
+      groups.append(smaller)
     }
   }
 

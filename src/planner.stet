@@ -1,8 +1,8 @@
 // Finds an order of cuts for a layout, as the records of a saw file (FORMAT.md).
-import ./bands
+import ./bands { is_inseparable }
 import ./geometry { Axis, Extent, Rect, Span }
 import ./layout { Layout, Part }
-import ./obstacles { Obstacle }
+import ./obstacles { Obstacle, has_knot }
 
 pub type Action = waste | strip | part(Part)
 pub data Record { level: Int, size: Extent, action: Action }
@@ -17,11 +17,53 @@ pub fn measured_axis(level: Int) -> Axis {
 // A strip that's still to be cut off, and the waste that comes before it.
 data Strip { level: Int, waste: Int, rect: Rect, parts: List<Part> }
 
+// The strip has been cut as narrow as it can be, and holds parts that can all be cut free.
+spec fn Strip.is_workable(self, blade: Int) -> Bool {
+  axis = measured_axis(@level)
+  @level >= 1
+    and not @parts.is_empty()
+    and not has_knot(@parts, blade)
+    and is_inseparable(@parts, axis, blade)
+    and (@parts.size > 1 or @parts[0].rect.span(axis) == @rect.span(axis))
+}
+
+// The most strips that this one can lead to, counting itself. A strip of several parts splits at
+// the next level, and a part that's alone is finished there.
+spec fn Strip.most_strips(self) -> Int {
+  is_finished = @level > 1 and @parts is [part] and part.rect == @rect
+  if is_finished { 1 } else { 3 * @parts.size - 1 }
+}
+
 // Returns a piece's strips, highest first, so that the lowest is the next to be popped.
 fn divide(piece: Rect, level: Int, parts: [Part], blade: Extent) -> List<Strip> {
+  proved require level >= 1 and not has_knot(parts, blade)
+  claim every strip in result { strip.is_workable(blade) }
+  claim every strip in result {
+    across = measured_axis(level).other()
+    strip.level == level and strip.rect.span(across) == piece.span(across)
+  }
+
+  claim result.sum(strip => strip.most_strips()) <= 3 * parts.size - result.size
+  claim if result.size == 1 { is_inseparable(parts, measured_axis(level), blade) }
+  claim if parts.size == 1 { result.size == 1 and result[0].parts == parts }
+
   axis = measured_axis(level)
+  separated = bands.split(parts, axis, blade)
+  prove every band in separated { not has_knot(band.parts, blade) } by {
+    obstacles.fewer_have_no_knot(band.parts, parts, blade)
+  }
+
+  proof bands.sum_of_weights(separated, 3)
+  proof bands.sum_of_weights(separated, 1)
+  prove if parts.size == 1 { separated.size == 1 and separated[0].parts == parts }
   var strips = List<Strip>(), edge = Int(piece.span(axis).start)
-  for band in bands.split(parts, axis, blade) {
+  for index, band in separated {
+    invariant strips.size == index
+      and every i, strip in strips { strip.parts == separated[i].parts }
+    invariant every strip in strips { strip.is_workable(blade) }
+    invariant strips.sum(strip => strip.most_strips())
+      <= separated[..index].sum(done => 3 * done.parts.size - 1)
+
     rect = piece.with_span(axis, Span { start: band.start, size: band.end - band.start })
     strips.push(Strip { level, waste: band.start - edge, rect, parts: band.parts })
     edge = band.end + blade
@@ -38,13 +80,17 @@ fn Strip.finished_part(self) -> Part? {
 
 // The strips wait in a list, and not on the call stack, since a saw file may nest to any depth.
 pub fn plan(layout: Layout) -> List<Record> {
+  claim terminates
+
   found = obstacles.find(layout)
   if not found.is_empty() { fail Obstructed { obstacles: found } }
 
-  // With no knots, each strip splits or is down to one part within two levels, so this loop ends.
   blade = layout.sheet.blade
   var records = List<Record>(), waiting = divide(layout.sheet.usable(), 1, layout.parts, blade)
   while waiting.pop() is some(strip) {
+    invariant every later in waiting { later.is_workable(blade) }
+    decreases waiting.sum(later => later.most_strips())
+
     level = strip.level
     size = strip.rect.span(measured_axis(level)).size
     if strip.waste > 0 {
@@ -55,7 +101,12 @@ pub fn plan(layout: Layout) -> List<Record> {
       records.push(Record { level, size, action: :part(part) })
     } else {
       records.push(Record { level, size, action: :strip })
-      waiting.append(divide(strip.rect, level + 1, strip.parts, blade))
+      inner = divide(strip.rect, level + 1, strip.parts, blade)
+      prove inner.sum(later => later.most_strips()) < strip.most_strips() by {
+        cases strip.parts.size == 1
+      }
+
+      waiting.append(inner)
     }
   }
 

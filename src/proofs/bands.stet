@@ -98,3 +98,8 @@ pub proof fn among_size(chosen: [Part], parts: [Part]) {
   count_of_positive(chosen, last)
   if parts.find(last) is some(index) { among_size(chosen[..chosen.size - 1], parts.without(index)) }
 }
+
+pub proof fn sum_of_weights(bands: [Band], per_part: Int) {
+  claim bands.sum(band => per_part * band.parts.size - 1)
+    == per_part * bands.sum(band => band.parts.size) - bands.size
+}
