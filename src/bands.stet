@@ -7,10 +7,12 @@ import ./layout { Part }
 // Parts that no cut in this direction can separate, and how far they reach.
 pub data Band { start: Length, end: Int, parts: List<Part> }
 
-spec fn low_edge(part: Part, axis: Axis) -> Int { part.rect.span(axis).start }
+pub spec fn low_edge(part: Part, axis: Axis) -> Int {
+  if axis is :x { part.rect.x.start } else { part.rect.y.start }
+}
 
-spec fn high_edge(part: Part, axis: Axis) -> Int {
-  low_edge(part, axis) + part.rect.span(axis).size
+pub spec fn high_edge(part: Part, axis: Axis) -> Int {
+  low_edge(part, axis) + if axis is :x { part.rect.x.size } else { part.rect.y.size }
 }
 
 // Each chosen part is one of `parts`, and none is chosen more often than it's there.

@@ -1,8 +1,8 @@
 // Finds the parts that stop a layout from being cut.
 part proofs/obstacles
 
-import ./bands { is_among, is_inseparable }
-import ./geometry { Extent }
+import ./bands { high_edge, hits_a_part, is_among, is_inseparable, low_edge }
+import ./geometry { Axis, Extent }
 import ./layout { Layout, Part, Sheet }
 
 pub type Obstacle =
@@ -33,6 +33,42 @@ spec fn is_against_grain(part: Part, sheet: Sheet) -> Bool {
   (part.grain == :x and sheet.grain == :y) or (part.grain == :y and sheet.grain == :x)
 }
 
+spec fn parts_below(parts: [Part], axis: Axis, at: Int) -> [Part] {
+  parts.filter(part => high_edge(part, axis) <= at)
+}
+
+spec fn parts_above(parts: [Part], axis: Axis, at: Int) -> [Part] {
+  parts.filter(part => at <= low_edge(part, axis))
+}
+
+// Some order of edge-to-edge cuts leaves each part on a piece of its own, and touches none of them.
+// This is the saw's side of the rule, so it mentions neither bands nor knots.
+spec fn can_be_cut_apart(parts: [Part], blade: Int) -> Bool {
+  decreases (parts.size, 1)
+
+  parts.size < 2 or any axis: Axis {
+    any at: Int { is_good_first_cut(parts, axis, at, blade) }
+  }
+}
+
+spec fn is_good_first_cut(parts: [Part], axis: Axis, at: Int, blade: Int) -> Bool {
+  decreases (parts.size, 0)
+
+  low = parts_below(parts, axis, at)
+  high = parts_above(parts, axis, at + blade)
+  not hits_a_part(parts, axis, at, blade)
+    and low.size < parts.size
+    and high.size < parts.size
+    and can_be_cut_apart(low, blade)
+    and can_be_cut_apart(high, blade)
+}
+
+pub spec fn is_cuttable(layout: Layout) -> Bool {
+  can_be_cut_apart(layout.parts, layout.sheet.blade) and every part in layout.parts {
+    not is_outside(part, layout.sheet) and not is_against_grain(part, layout.sheet)
+  }
+}
+
 spec fn is_real(obstacle: Obstacle, layout: Layout) -> Bool {
   match obstacle {
     :outside(part) => layout.parts.has(part) and is_outside(part, layout.sheet)
@@ -45,6 +81,7 @@ pub fn find(layout: Layout) -> List<Obstacle> {
   claim terminates
 
   // No layout is refused without cause.
+  claim result.is_empty() == is_cuttable(layout)
   claim every obstacle in result { is_real(obstacle, layout) }
   claim if result.is_empty() {
     every part in layout.parts {
@@ -68,6 +105,7 @@ pub fn find(layout: Layout) -> List<Obstacle> {
     obstacles.push(:knot(narrow(knot, sheet.blade)))
   }
 
+  proof knots_decide(layout.parts, sheet.blade)
   obstacles
 }
 

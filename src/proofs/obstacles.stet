@@ -32,3 +32,105 @@ proof fn splitting_is_progress(group: List<Part>, separated: [bands.Band]) {
   prove separated.map(band => band.parts).sum(most_groups)
     == separated.sum(band => 2 * band.parts.size - 1)
 }
+
+proof fn filter_count(parts: [Part], keep: fn(Part) -> Bool, part: Part) {
+  claim parts.filter(keep).count_of(part) == if keep(part) { parts.count_of(part) } else { 0 }
+}
+
+// Each cut leaves the knot whole on one of its sides, so the cuts never get it apart.
+proof fn knot_is_never_cut_apart(knot: [Part], parts: [Part], blade: Int) {
+  require is_knot_among(knot, parts, blade)
+  decreases (parts.size, 1)
+  claim not can_be_cut_apart(parts, blade)
+
+  bands.among_size(knot, parts)
+  prove every axis: Axis {
+    every at: Int { not is_good_first_cut(parts, axis, at, blade) }
+  } by {
+    knot_survives_cut(knot, parts, axis, at, blade)
+  }
+}
+
+proof fn knot_survives_cut(knot: [Part], parts: [Part], axis: Axis, at: Int, blade: Int) {
+  require is_knot_among(knot, parts, blade)
+  decreases (parts.size, 0)
+  claim not is_good_first_cut(parts, axis, at, blade)
+
+  low = parts_below(parts, axis, at)
+  high = parts_above(parts, axis, at + blade)
+  if hits_a_part(parts, axis, at, blade) or max(low.size, high.size) >= parts.size { return }
+
+  prove every part in knot { parts.has(part) } by { count_of_positive(knot, part) }
+  bands.stays_on_one_side(knot, axis, at, blade)
+  if every part in knot { high_edge(part, axis) <= at } {
+    prove every part in knot { low.count_of(part) == parts.count_of(part) } by {
+      filter_count(parts, other => high_edge(other, axis) <= at, part)
+    }
+
+    knot_is_never_cut_apart(knot, low, blade)
+  } else {
+    prove every part in knot { high.count_of(part) == parts.count_of(part) } by {
+      filter_count(parts, other => at + blade <= low_edge(other, axis), part)
+    }
+
+    knot_is_never_cut_apart(knot, high, blade)
+  }
+}
+
+// With no knot, some cut goes between the parts, and neither of its sides has a knot.
+proof fn no_knot_is_cut_apart(parts: [Part], blade: Extent) {
+  require parts.size <= 1 << 48 and not has_knot(parts, blade)
+  decreases (parts.size, 1)
+  claim can_be_cut_apart(parts, blade)
+
+  if parts.size < 2 { return }
+  some_cut_separates(parts, blade)
+  axis: Axis = if is_inseparable(parts, :x, blade) { :y } else { :x }
+  prove every low in parts {
+    every high in parts {
+      every at in high_edge(low, axis)..=low_edge(high, axis) - blade {
+        if not hits_a_part(parts, axis, at, blade) { can_be_cut_apart(parts, blade) }
+      }
+    }
+  } by {
+    any_clean_cut_will_do(parts, axis, at, blade)
+  }
+}
+
+proof fn any_clean_cut_will_do(parts: [Part], axis: Axis, at: Int, blade: Extent) {
+  require parts.size <= 1 << 48 and not has_knot(parts, blade)
+  require not hits_a_part(parts, axis, at, blade)
+  require any part in parts { high_edge(part, axis) <= at }
+  require any part in parts { at + blade <= low_edge(part, axis) }
+  decreases (parts.size, 0)
+  claim can_be_cut_apart(parts, blade)
+
+  low = parts_below(parts, axis, at)
+  high = parts_above(parts, axis, at + blade)
+  prove low.size < parts.size and high.size < parts.size
+  prove every part in low { low.count_of(part) <= parts.count_of(part) } by {
+    filter_count(parts, other => high_edge(other, axis) <= at, part)
+  }
+
+  prove every part in high { high.count_of(part) <= parts.count_of(part) } by {
+    filter_count(parts, other => at + blade <= low_edge(other, axis), part)
+  }
+
+  fewer_have_no_knot(low, parts, blade)
+  fewer_have_no_knot(high, parts, blade)
+  no_knot_is_cut_apart(low, blade)
+  no_knot_is_cut_apart(high, blade)
+  prove is_good_first_cut(parts, axis, at, blade)
+}
+
+proof fn knots_decide(parts: [Part], blade: Extent) {
+  require parts.size <= 1 << 48
+  claim can_be_cut_apart(parts, blade) == not has_knot(parts, blade)
+
+  if not has_knot(parts, blade) { no_knot_is_cut_apart(parts, blade) }
+  prove every knot: List<Part> {
+    if is_knot_among(knot, parts, blade) { not can_be_cut_apart(parts, blade) }
+  } by {
+    knot_is_never_cut_apart(knot, parts, blade)
+  }
+}
