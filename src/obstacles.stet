@@ -69,11 +69,18 @@ pub spec fn is_cuttable(layout: Layout) -> Bool {
   }
 }
 
+// These parts can't be cut apart, and could be if any one of them were taken away.
+spec fn are_all_in_the_way(parts: [Part], blade: Int) -> Bool {
+  not can_be_cut_apart(parts, blade)
+    and every index in 0..parts.size { can_be_cut_apart(parts.without(index), blade) }
+}
+
 spec fn is_real(obstacle: Obstacle, layout: Layout) -> Bool {
   match obstacle {
     :outside(part) => layout.parts.has(part) and is_outside(part, layout.sheet)
     :against_grain(part) => layout.parts.has(part) and is_against_grain(part, layout.sheet)
     :knot(parts) => is_knot_among(parts, layout.parts, layout.sheet.blade)
+      and are_all_in_the_way(parts, layout.sheet.blade)
   }
 }
 
@@ -149,24 +156,33 @@ fn find_knots(parts: [Part], blade: Extent) -> List<List<Part>> {
   knots
 }
 
+// Taking away any one of the first `count` suspects would leave no knot.
+spec fn are_needed(suspects: [Part], count: Int, blade: Int) -> Bool {
+  every index in 0..min(count, suspects.size) { not has_knot(suspects.without(index), blade) }
+}
+
 // One misplaced part can lock up a whole sheet. This leaves out the bystanders, until what's left
 // could be cut if any one of its parts were taken away. It tries long runs of them first.
 fn narrow(group: [Part], blade: Extent) -> List<Part> {
   proved require is_knot(group, blade)
   claim is_knot_among(result, group, blade)
+  claim are_all_in_the_way(result, blade)
 
   var knot = copy group, suspects = copy group, run = group.size
   while run > 1 {
     invariant is_among(suspects, group) and is_knot_among(knot, group, blade)
+    invariant run > 1 or (run == 1 and are_needed(suspects, suspects.size, blade))
 
     run = run.ceil_div(2)
     var at = 0
     while at < suspects.size {
       invariant is_among(suspects, group) and is_knot_among(knot, group, blade)
+      invariant if run == 1 { are_needed(suspects, at, blade) }
 
       others = suspects[..at] + suspects[min(at + run, suspects.size)..]
       prove is_among(others, suspects)
       if find_knots(others, blade).first() is some(smaller) {
+        prove if run == 1 { are_needed(others, at, blade) } by { still_needed(suspects, at, blade) }
         knot = smaller
         suspects = others
       } else {
@@ -175,5 +191,6 @@ fn narrow(group: [Part], blade: Extent) -> List<Part> {
     }
   }
 
+  proof no_bystanders(knot, suspects, blade)
   knot
 }

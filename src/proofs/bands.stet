@@ -103,3 +103,9 @@ pub proof fn sum_of_weights(bands: [Band], per_part: Int) {
   claim bands.sum(band => per_part * band.parts.size - 1)
     == per_part * bands.sum(band => band.parts.size) - bands.size
 }
+
+pub proof fn among_without(chosen: [Part], index: Int, parts: [Part], place: Int) {
+  require 0 <= index < chosen.size and 0 <= place < parts.size
+  require is_among(chosen, parts) and chosen[index] == parts[place]
+  claim is_among(chosen.without(index), parts.without(place))
+}

@@ -134,3 +134,30 @@ proof fn knots_decide(parts: [Part], blade: Extent) {
     knot_is_never_cut_apart(knot, parts, blade)
   }
 }
+
+proof fn still_needed(suspects: [Part], count: Int, blade: Int) {
+  require 0 <= count < suspects.size and are_needed(suspects, count, blade)
+  claim are_needed(suspects.without(count), count, blade)
+
+  fewer = suspects.without(count)
+  prove every index in 0..count { not has_knot(fewer.without(index), blade) } by {
+    bands.among_without(fewer, index, suspects, index)
+    fewer_have_no_knot(fewer.without(index), suspects.without(index), blade)
+  }
+}
+
+proof fn no_bystanders(knot: [Part], suspects: [Part], blade: Extent) {
+  require knot.size <= 1 << 48 and is_knot_among(knot, suspects, blade)
+  require are_needed(suspects, suspects.size, blade)
+  claim are_all_in_the_way(knot, blade)
+
+  knot_is_never_cut_apart(knot, knot, blade)
+  prove every index in 0..knot.size { can_be_cut_apart(knot.without(index), blade) } by {
+    count_of_positive(knot, knot[index])
+    if suspects.find(knot[index]) is some(place) {
+      bands.among_without(knot, index, suspects, place)
+      fewer_have_no_knot(knot.without(index), suspects.without(place), blade)
+      no_knot_is_cut_apart(knot.without(index), blade)
+    }
+  }
+}
