@@ -7,6 +7,7 @@ import ./cutting
 import ./layout { Layout }
 import ./layout_file
 import ./legacy { Legacy }
+import ./obstacles { is_cuttable }
 import ./planner
 import ./program { Program }
 import ./report
@@ -58,6 +59,13 @@ fn read_layout(file: cli.FileOrDash) -> Layout {
 }
 
 fn make_program(layout: Layout) -> Program {
+  // A refusal lists the obstacles that were found in this layout, and no others.
+  claim (fails Failure { trouble: :obstructed, .. }) == not is_cuttable(layout)
+  claim if not is_cuttable(layout) { io.print_error called }
+  claim before io.print_error(text) {
+    text == report.obstacle_list(obstacles.find(layout), layout.sheet).trim_end()
+  }
+
   program.make(layout) catch e {
     match e {
       planner.Obstructed(obstructed) => {
@@ -95,6 +103,16 @@ fn write_program(input: cli.FileOrDash, out: cli.File?) {
   claim never uses Stdout except [deliver]
   claim never uses files except [read_layout, refuse_to_replace, deliver]
 
+  // It has no reason of its own to withhold a file.
+  claim if succeeds { deliver returned _ }
+  claim if fails {
+    read_layout failed _ or refuse_to_replace failed _ or program.make failed _ or deliver failed _
+  }
+
+  claim if fails Failure { trouble: :obstructed, .. } {
+    any read_layout(_) returned drawn { not is_cuttable(drawn) }
+  }
+
   layout = read_layout(input)
   refuse_to_replace(input, out)
   made = make_program(layout)
@@ -103,6 +121,8 @@ fn write_program(input: cli.FileOrDash, out: cli.File?) {
 }
 
 fn list_cuts(file: cli.FileOrDash) {
+  claim never fails Failure { trouble: :obstructed, .. }
+
   reading = Legacy.read(read_input(file)) catch legacy.BadSawFile(e) {
     fail Failure { trouble: :bad_input, message: "{file.text()}:{e.line_number}: {e.reason}" }
   }
@@ -122,6 +142,11 @@ fn run(command: Command) {
 }
 
 fn main() -> u8 {
+  // It only exits with 1 if the layout that it read can't be cut.
+  claim if result == 1 {
+    any read_layout(_) returned drawn { not is_cuttable(drawn) }
+  }
+
   options = cli.read<Options>("panelsaw") catch e { return cli.report(e) }
   run(options.command) catch e {
     return io.report(e.trouble.exit_code, "panelsaw: {system.unquoted_line(e.message)}")

@@ -2,7 +2,7 @@
 import ./bands { is_inseparable }
 import ./geometry { Axis, Extent, Rect, Span }
 import ./layout { Layout, Part }
-import ./obstacles { Obstacle, has_knot }
+import ./obstacles { Obstacle, has_knot, is_cuttable }
 
 pub type Action = waste | strip | part(Part)
 pub data Record { level: Int, size: Extent, action: Action }
@@ -81,6 +81,10 @@ fn Strip.finished_part(self) -> Part? {
 // The strips wait in a list, and not on the call stack, since a saw file may nest to any depth.
 pub fn plan(layout: Layout) -> List<Record> {
   claim terminates
+
+  // A layout is refused just if it can't be cut, and then with the obstacles that were found.
+  claim succeeds == is_cuttable(layout)
+  claim if fails Obstructed(refusal) { refusal.obstacles == obstacles.find(layout) }
 
   found = obstacles.find(layout)
   if not found.is_empty() { fail Obstructed { obstacles: found } }

@@ -3,6 +3,7 @@ import ./cutting { Cutting }
 import ./geometry { are_apart }
 import ./layout { Layout, Part }
 import ./legacy { Legacy }
+import ./obstacles { is_cuttable }
 import ./planner
 import ./writer
 
@@ -70,6 +71,10 @@ pub fn make(layout: Layout) -> Program {
   claim if succeeds {
     every Legacy.write_rows(_) returned old_file { old_file == result.file }
   }
+
+  // Only a layout that can't be cut is said to be obstructed, and by what was found in it.
+  claim (fails planner.Obstructed) == not is_cuttable(layout)
+  claim if fails planner.Obstructed(refusal) { refusal.obstacles == obstacles.find(layout) }
 
   file = writer.write(layout.sheet, planner.plan(layout))
   replayed = read_back(file, layout, :new_writer)
