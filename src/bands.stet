@@ -45,11 +45,8 @@ spec fn holds_its_parts(band: Band, axis: Axis) -> Bool {
 }
 
 spec fn is_snug(band: Band, axis: Axis) -> Bool {
-  if band.parts is [part] {
-    band.start == low_edge(part, axis) and band.end == high_edge(part, axis)
-  } else {
-    true
-  }
+  (any part in band.parts { band.start == low_edge(part, axis) })
+    and (any part in band.parts { band.end == high_edge(part, axis) })
 }
 
 // Any cut that starts in the band hits one of its parts.
@@ -78,7 +75,7 @@ pub fn split(parts: [Part], axis: Axis, blade: Extent) -> List<Band> {
   claim every band in result { holds_its_parts(band, axis) }
   claim are_a_blade_apart(result, blade)
 
-  // A part that's alone in its band fills it.
+  // A band reaches no further than its parts do.
   claim every band in result { is_snug(band, axis) }
 
   // If there's a gap, it's found.

@@ -1,6 +1,6 @@
 // Finds an order of cuts for a layout, as the records of a saw file (FORMAT.md).
-import ./bands { is_inseparable }
-import ./geometry { Axis, Extent, Rect, Span }
+import ./bands { high_edge, is_inseparable }
+import ./geometry { Axis, Extent, Rect, Span, max_length }
 import ./layout { Layout, Part }
 import ./obstacles { Obstacle, has_knot, is_cuttable }
 
@@ -17,11 +17,18 @@ pub fn measured_axis(level: Int) -> Axis {
 // A strip that's still to be cut off, and the waste that comes before it.
 data Strip { level: Int, waste: Int, rect: Rect, parts: List<Part> }
 
+// No part reaches past the largest measurement that a saw file can hold.
+spec fn are_in_range(parts: [Part]) -> Bool {
+  every part in parts { max(high_edge(part, :x), high_edge(part, :y)) <= max_length }
+}
+
 // The strip has been cut as narrow as it can be, and holds parts that can all be cut free.
 spec fn Strip.is_workable(self, blade: Int) -> Bool {
   axis = measured_axis(@level)
   @level >= 1
+    and @waste <= max_length
     and not @parts.is_empty()
+    and are_in_range(@parts)
     and not has_knot(@parts, blade)
     and is_inseparable(@parts, axis, blade)
     and (@parts.size > 1 or @parts[0].rect.span(axis) == @rect.span(axis))
@@ -36,7 +43,7 @@ spec fn Strip.most_strips(self) -> Int {
 
 // Returns a piece's strips, highest first, so that the lowest is the next to be popped.
 fn divide(piece: Rect, level: Int, parts: [Part], blade: Extent) -> List<Strip> {
-  proved require level >= 1 and not has_knot(parts, blade)
+  proved require level >= 1 and are_in_range(parts) and not has_knot(parts, blade)
   claim every strip in result { strip.is_workable(blade) }
   claim every strip in result {
     across = measured_axis(level).other()
@@ -44,6 +51,10 @@ fn divide(piece: Rect, level: Int, parts: [Part], blade: Extent) -> List<Strip> 
   }
 
   claim result.sum(strip => strip.most_strips()) <= 3 * parts.size - result.size
+  claim every strip in result {
+    strip.most_strips() <= result.sum(each => each.most_strips())
+  }
+
   claim if result.size == 1 { is_inseparable(parts, measured_axis(level), blade) }
   claim if parts.size == 1 { result.size == 1 and result[0].parts == parts }
 
@@ -60,6 +71,7 @@ fn divide(piece: Rect, level: Int, parts: [Part], blade: Extent) -> List<Strip> 
   for index, band in separated {
     invariant strips.size == index
       and every i, strip in strips { strip.parts == separated[i].parts }
+    invariant 0 <= edge
     invariant every strip in strips { strip.is_workable(blade) }
     invariant strips.sum(strip => strip.most_strips())
       <= separated[..index].sum(done => 3 * done.parts.size - 1)
@@ -81,6 +93,7 @@ fn Strip.finished_part(self) -> Part? {
 // The strips wait in a list, and not on the call stack, since a saw file may nest to any depth.
 pub fn plan(layout: Layout) -> List<Record> {
   claim terminates
+  claim never panics
 
   // A layout is refused just if it can't be cut, and then with the obstacles that were found.
   claim succeeds == is_cuttable(layout)
@@ -93,6 +106,7 @@ pub fn plan(layout: Layout) -> List<Record> {
   var records = List<Record>(), waiting = divide(layout.sheet.usable(), 1, layout.parts, blade)
   while waiting.pop() is some(strip) {
     invariant every later in waiting { later.is_workable(blade) }
+    invariant every later in waiting { later.level + later.most_strips() <= 3 * layout.parts.size }
     decreases waiting.sum(later => later.most_strips())
 
     level = strip.level
