@@ -165,6 +165,11 @@ pub fn Cutting.areas(self) -> Areas {
     result.parts + result.offcuts + result.sawdust == @sheet.length * @sheet.width
   }
 
+  // Each figure is the area of its own kind of wood.
+  claim result.parts == @parts.sum(part => part.rect.x.size * part.rect.y.size)
+  claim result.offcuts == @offcuts.sum(offcut => offcut.x.size * offcut.y.size)
+  claim result.sawdust == @passes.sum(pass => pass.cut.kerf.x.size * pass.cut.kerf.y.size)
+
   Areas {
     parts: @parts.sum(part => part.rect.area()),
     offcuts: @offcuts.sum(offcut => offcut.area()),

@@ -35,6 +35,15 @@ table Trouble  | exit_code: u8 {
 
 type Failure { trouble: Trouble, message: Text }
 
+// Nothing is saved or printed for the saw, unless it was read back as it was drawn.
+claim before deliver(file, _) {
+  any read_layout(_) returned drawn {
+    any program.make(layout) returned made { layout == drawn and made.file == file }
+  }
+}
+
+claim never uses files except [files.read, deliver]
+
 fn read_input(file: cli.FileOrDash) -> Text {
   bytes = io.reader_or_stdin(file.path()).read_all() catch e {
     fail Failure { trouble: :bad_input, message: "{e}" }
@@ -52,6 +61,11 @@ fn print(text: Str) {
 }
 
 fn read_layout(file: cli.FileOrDash) -> Layout {
+  // Nothing is changed between the drawing's text and the layout that's checked.
+  claim if succeeds {
+    any read_input(_) returned text { layout_file.parse(text) returns drawn and drawn == result }
+  }
+
   layout_file.parse(read_input(file)) catch layout_file.BadLayout(e) {
     place = if e.line_number is some(number) { "{file.text()}:{number}" } else { file.text() }
     fail Failure { trouble: :bad_input, message: "{place}: {e.mistake.message}" }
@@ -81,6 +95,11 @@ fn make_program(layout: Layout) -> Program {
 }
 
 fn deliver(file: Str, out: cli.File?) {
+  claim never uses files except [io.save_or_print]
+  claim never uses Stdout except [io.save_or_print]
+  claim if succeeds { io.save_or_print returned _ }
+  claim if succeeds and out is none { io.printed() == file.bytes }
+
   io.save_or_print(out?.path(), add => add(file)) catch e { fail lost_output(e) }
 }
 
@@ -93,13 +112,6 @@ fn refuse_to_replace(input: cli.FileOrDash, out: cli.File?) {
 }
 
 fn write_program(input: cli.FileOrDash, out: cli.File?) {
-  // Nothing is saved or printed for the saw, unless it was read back as it was drawn.
-  claim before deliver(file, _) {
-    any read_layout(_) returned drawn {
-      any program.make(layout) returned made { layout == drawn and made.file == file }
-    }
-  }
-
   claim never uses Stdout except [deliver]
   claim never uses files except [read_layout, refuse_to_replace, deliver]
 
