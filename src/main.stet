@@ -103,9 +103,15 @@ fn deliver(file: Str, out: cli.File?) {
   io.save_or_print(out?.path(), add => add(file)) catch e { fail lost_output(e) }
 }
 
-fn refuse_to_replace(input: cli.FileOrDash, out: cli.File?) {
-  (some(drawing), some(target)) = (input.file(), out) else return
-  is_same = io.is_same_file(drawing.path(), target.path()) catch e { fail lost_output(e) }
+fn is_read_from(path: Path, input: cli.FileOrDash, stdin_file: io.Stat?) -> Bool {
+  if input.file() is some(named) { return io.is_same_file(named.path(), path) }
+  redirected = stdin_file else return false
+  io.stat(path) is some(found) and found.is_same_file(redirected)
+}
+
+fn refuse_to_replace(input: cli.FileOrDash, stdin_file: io.Stat?, out: cli.File?) {
+  target = out else return
+  is_same = is_read_from(target.path(), input, stdin_file) catch e { fail lost_output(e) }
   if is_same {
     fail Failure { trouble: :bad_input, message: "--out would replace the layout" }
   }
@@ -125,8 +131,10 @@ fn write_program(input: cli.FileOrDash, out: cli.File?) {
     any read_layout(_) returned drawn { not is_cuttable(drawn) }
   }
 
+  // Standard input only says which file it comes from until it's been read.
+  stdin_file = if Stdin.stat_file() is :ok(stat) { some(stat) } else { none }
   layout = read_layout(input)
-  refuse_to_replace(input, out)
+  refuse_to_replace(input, stdin_file, out)
   made = make_program(layout)
   deliver(made.file, out)
   io.print_error(report.summary(made))

@@ -34,6 +34,13 @@ expect_text err "the same as the old writer's"
 expect_exit 0 "$PROGRAM" write - --out saved.saw < sides.txt
 cmp saved.saw sides.saw
 
+cp sides.txt drawing.txt
+expect_exit 2 "$PROGRAM" write - --out drawing.txt < drawing.txt
+expect_text err '--out would replace the layout'
+cmp drawing.txt sides.txt
+expect_exit 0 "$PROGRAM" write - --out drawing.txt < sides.txt
+cmp drawing.txt sides.saw
+
 sed 's/783.2/733.1/' sides.txt > tight.txt
 expect_exit 1 "$PROGRAM" write tight.txt
 expect_text err 'These parts are 3.1 apart, and the blade needs 3.2'
