@@ -1,4 +1,4 @@
-import ./samples { part, rect, two_sides, two_sides_text }
+import ./samples { layout_text, part, rect, two_sides, two_sides_text }
 
 const heading = "sheet 100 80 none\nblade 3\ntrim 0\n"
 
@@ -14,6 +14,13 @@ test "every rectangle and grain is read as it was written" (place: Rect, grain: 
   measurements = numbers.map(n => "{n / 10}.{n % 10}").join(" ")
   grain_word = grain?.name else "none"
   expect parse("{heading}part {measurements} {grain_word} 1 x").parts == [part("1 x", place, grain)]
+}
+
+test "every layout is read as it was written" (layout: Layout) {
+  // Spaces at either end aren't part of a label, so these go between brackets.
+  parts = layout.parts.map(drawn => Part { ..drawn, label: "({drawn.label})" })
+  bracketed = Layout { sheet: layout.sheet, parts }
+  expect parse(layout_text(bracketed)) == bracketed
 }
 
 fn mistake_in(line: Str) -> Mistake? {

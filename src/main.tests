@@ -2,7 +2,9 @@
 import server/scenarios {
   CommandResult, check_all_or_nothing, read_file, run_command, start_command, write_file,
 }
-import ./samples { small_file, two_sides_file, two_sides_text }
+import ./samples {
+  layout_text, row_layout, small_file, small_sheet, two_sides_file, two_sides_text,
+}
 
 fn with_tool(scene: fn()) { scenarios.run(main, autostart: false, scene) }
 
@@ -66,6 +68,16 @@ test "write prints or saves the saw file, and sums it up on standard error" with
       == CommandResult { stdout: two_sides_file, stderr: two_sides_summary }
     expect run_command("write sides -o sides.saw") == CommandResult { stderr: two_sides_summary }
     expect read_file("sides.saw") == two_sides_file
+  })
+}
+
+test "write gives the old writer's file for rows on any sheet" (sheet: layout.Sheet, seed: u64)
+    with scenarios {
+  rows = row_layout(seed, sheet)
+  old_file = Legacy.write_rows(rows)
+  with_tool(() => {
+    outcome = run_command("write -", input: layout_text(rows))
+    expect (outcome.exit_code, outcome.stdout) == (0, old_file)
   })
 }
 
@@ -148,6 +160,14 @@ test "if a check fails, the saw gets nothing" with scenarios {
     Legacy.write_rows.answer_next(small_file([]))
     expect run_command("write -", input: two_sides_text)
       == refused(4, "internal fault: the old writer's file doesn't read back as drawn")
+  })
+}
+
+test "read lists nothing if the old reader loses some of the sheet" with scenarios {
+  with_tool(() => {
+    Legacy.read.answer_next(legacy.Reading { sheet: small_sheet(), steps: [] })
+    expect run_command("read -", input: small_file([]))
+      == refused(4, "the old reader went wrong: a piece is neither a part nor an offcut")
   })
 }
 

@@ -66,6 +66,22 @@ pub const two_sides_text = """
   part 783.2 10 720 560 x Right side
   """
 
+fn millimetres(tenths: [Int]) -> Text { tenths.map(n => "{n / 10}.{n % 10}").join(" ") }
+
+// A layout as its user would write it.
+pub fn layout_text(layout: Layout) -> Text {
+  sheet = layout.sheet
+  var text = "sheet {millimetres([sheet.length, sheet.width])} {sheet.grain?.name else "none"}\n"
+  text.add("blade {millimetres([sheet.blade])}\ntrim {millimetres([sheet.trim])}\n")
+  for drawn in layout.parts {
+    Rect { x, y } = drawn.rect
+    place = millimetres([x.start, y.start, x.size, y.size])
+    text.add("part {place} {drawn.grain?.name else "none"} {drawn.label}\n")
+  }
+
+  text
+}
+
 // Four parts that chase each other round a square of 33, with room for the blade between them.
 pub fn pinwheel(x: Length, y: Length) -> List<Rect> {
   [
