@@ -60,6 +60,15 @@ spec fn are_a_blade_apart(bands: [Band], blade: Int) -> Bool {
   }
 }
 
+// Any of the parts that no cut can separate are all in one band.
+spec fn keeps_groups_whole(bands: [Band], parts: [Part], axis: Axis, blade: Int) -> Bool {
+  every group: List<Part> {
+    if not group.is_empty() and is_among(group, parts) and is_inseparable(group, axis, blade) {
+      any band in bands { is_among(group, band.parts) }
+    }
+  }
+}
+
 // Returns the bands in rising order along `axis`.
 pub fn split(parts: [Part], axis: Axis, blade: Extent) -> List<Band> {
   // No part is lost or made up.
@@ -84,12 +93,7 @@ pub fn split(parts: [Part], axis: Axis, blade: Extent) -> List<Band> {
     not band.parts.is_empty() and is_inseparable(band.parts, axis, blade)
   }
 
-  // Parts that no cut can separate stay together.
-  claim every group: List<Part> {
-    if not group.is_empty() and is_among(group, parts) and is_inseparable(group, axis, blade) {
-      any band in result { is_among(group, band.parts) }
-    }
-  }
+  claim keeps_groups_whole(result, parts, axis, blade)
 
   sorted = parts.sorted_by(part => part.rect.span(axis).start)
   var bands = List<Band>()
@@ -123,13 +127,6 @@ pub fn split(parts: [Part], axis: Axis, blade: Extent) -> List<Band> {
     order_is_ignored(bands[0].parts, parts, axis, blade)
   }
 
-  prove every group: List<Part> {
-    if not group.is_empty() and is_among(group, parts) and is_inseparable(group, axis, blade) {
-      any band in bands { is_among(group, band.parts) }
-    }
-  } by {
-    stays_together(group, parts, bands, axis, blade)
-  }
-
+  proof all_stay_together(bands, parts, axis, blade)
   bands
 }

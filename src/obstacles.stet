@@ -33,6 +33,10 @@ spec fn is_against_grain(part: Part, sheet: Sheet) -> Bool {
   (part.grain == :x and sheet.grain == :y) or (part.grain == :y and sheet.grain == :x)
 }
 
+spec fn suits(part: Part, sheet: Sheet) -> Bool {
+  not is_outside(part, sheet) and not is_against_grain(part, sheet)
+}
+
 spec fn parts_below(parts: [Part], axis: Axis, at: Int) -> [Part] {
   parts.filter(part => high_edge(part, axis) <= at)
 }
@@ -64,9 +68,8 @@ spec fn is_good_first_cut(parts: [Part], axis: Axis, at: Int, blade: Int) -> Boo
 }
 
 pub spec fn is_cuttable(layout: Layout) -> Bool {
-  can_be_cut_apart(layout.parts, layout.sheet.blade) and every part in layout.parts {
-    not is_outside(part, layout.sheet) and not is_against_grain(part, layout.sheet)
-  }
+  can_be_cut_apart(layout.parts, layout.sheet.blade)
+    and every part in layout.parts { suits(part, layout.sheet) }
 }
 
 // These parts can't be cut apart, and could be if any one of them were taken away.
@@ -91,9 +94,7 @@ pub fn find(layout: Layout) -> List<Obstacle> {
   claim result.is_empty() == is_cuttable(layout)
   claim every obstacle in result { is_real(obstacle, layout) }
   claim if result.is_empty() {
-    every part in layout.parts {
-      not is_outside(part, layout.sheet) and not is_against_grain(part, layout.sheet)
-    }
+    every part in layout.parts { suits(part, layout.sheet) }
   }
 
   // No knot is missed.
@@ -101,14 +102,19 @@ pub fn find(layout: Layout) -> List<Obstacle> {
 
   sheet = layout.sheet
   var obstacles = List<Obstacle>()
-  for part in layout.parts {
+  for index, part in layout.parts {
+    invariant obstacles.is_empty() == every done in layout.parts[..index] { suits(done, sheet) }
+
     if not sheet.usable().contains(part.rect) { obstacles.push(:outside(part)) }
     if sheet.grain is some(grain) and part.grain == grain.other() {
       obstacles.push(:against_grain(part))
     }
   }
 
-  for knot in find_knots(layout.parts, sheet.blade) {
+  for index, knot in find_knots(layout.parts, sheet.blade) {
+    invariant obstacles.is_empty()
+      == (index == 0 and every part in layout.parts { suits(part, sheet) })
+
     obstacles.push(:knot(narrow(knot, sheet.blade)))
   }
 

@@ -50,6 +50,7 @@ fn divide(piece: Rect, level: Int, parts: [Part], blade: Extent) -> List<Strip> 
     strip.level == level and strip.rect.span(across) == piece.span(across)
   }
 
+  // These show that dividing a strip leaves less to do.
   claim result.sum(strip => strip.most_strips()) <= 3 * parts.size - result.size
   claim every strip in result {
     strip.most_strips() <= result.sum(each => each.most_strips())

@@ -54,10 +54,14 @@ proof fn only_band_count(bands: [Band], index: Int, part: Part) {
   if not bands.is_empty() { only_band_count(bands[..bands.size - 1], index, part) }
 }
 
+spec fn is_banding(bands: [Band], parts: [Part], axis: Axis, blade: Int) -> Bool {
+  is_permutation(bands.flat_map(band => band.parts), parts)
+    and are_a_blade_apart(bands, blade)
+    and every band in bands { not band.parts.is_empty() and holds_its_parts(band, axis) }
+}
+
 proof fn stays_together(group: [Part], parts: [Part], bands: [Band], axis: Axis, blade: Int) {
-  require blade > 0 and are_a_blade_apart(bands, blade)
-  require every band in bands { not band.parts.is_empty() and holds_its_parts(band, axis) }
-  require is_permutation(bands.flat_map(band => band.parts), parts)
+  require blade > 0 and is_banding(bands, parts, axis, blade)
   require not group.is_empty() and is_among(group, parts) and is_inseparable(group, axis, blade)
   claim any band in bands { is_among(group, band.parts) }
 
@@ -88,6 +92,19 @@ proof fn stays_together(group: [Part], parts: [Part], bands: [Band], axis: Axis,
   }
 
   prove is_among(group, home.parts)
+}
+
+proof fn all_stay_together(bands: [Band], parts: [Part], axis: Axis, blade: Int) {
+  require blade > 0 and is_banding(bands, parts, axis, blade)
+  claim keeps_groups_whole(bands, parts, axis, blade)
+
+  prove every group: List<Part> {
+    if not group.is_empty() and is_among(group, parts) and is_inseparable(group, axis, blade) {
+      any band in bands { is_among(group, band.parts) }
+    }
+  } by {
+    stays_together(group, parts, bands, axis, blade)
+  }
 }
 
 pub proof fn among_size(chosen: [Part], parts: [Part]) {
