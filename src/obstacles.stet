@@ -111,10 +111,7 @@ pub fn find(layout: Layout) -> List<Obstacle> {
     }
   }
 
-  for index, knot in find_knots(layout.parts, sheet.blade) {
-    invariant obstacles.is_empty()
-      == (index == 0 and every part in layout.parts { suits(part, sheet) })
-
+  for knot in find_knots(layout.parts, sheet.blade) {
     obstacles.push(:knot(narrow(knot, sheet.blade)))
   }
 
@@ -182,7 +179,6 @@ fn narrow(group: [Part], blade: Extent) -> List<Part> {
     run = run.ceil_div(2)
     var at = 0
     while at < suspects.size {
-      invariant is_among(suspects, group) and is_knot_among(knot, group, blade)
       invariant if run == 1 { are_needed(suspects, at, blade) }
 
       others = suspects[..at] + suspects[min(at + run, suspects.size)..]

@@ -61,12 +61,6 @@ fn divide(piece: Rect, level: Int, parts: [Part], blade: Extent) -> List<Strip> 
 
   axis = measured_axis(level)
   separated = bands.split(parts, axis, blade)
-  prove every band in separated { not has_knot(band.parts, blade) } by {
-    obstacles.fewer_have_no_knot(band.parts, parts, blade)
-  }
-
-  proof bands.sum_of_weights(separated, 3)
-  proof bands.sum_of_weights(separated, 1)
   prove if parts.size == 1 { separated.size == 1 and separated[0].parts == parts }
   var strips = List<Strip>(), edge = Int(piece.span(axis).start)
   for index, band in separated {

@@ -21,7 +21,6 @@ proof fn bands_are_among(bands: [Band], parts: [Part]) {
     every part in band.parts { band.parts.count_of(part) <= parts.count_of(part) }
   } by {
     band_count(bands, index, part)
-    permutation_count_of(bands.flat_map(each => each.parts), parts, part)
   }
 }
 
@@ -33,9 +32,6 @@ proof fn solid_is_inseparable(band: Band, axis: Axis, blade: Int) {
 proof fn order_is_ignored(parts: [Part], reordered: [Part], axis: Axis, blade: Int) {
   require is_permutation(parts, reordered) and is_inseparable(parts, axis, blade)
   claim is_inseparable(reordered, axis, blade)
-
-  prove every part in parts { reordered.has(part) }
-  prove every part in reordered { parts.has(part) }
 }
 
 // A cut that misses an inseparable group leaves all of it on one side.
@@ -65,33 +61,19 @@ proof fn stays_together(group: [Part], parts: [Part], bands: [Band], axis: Axis,
   require not group.is_empty() and is_among(group, parts) and is_inseparable(group, axis, blade)
   claim any band in bands { is_among(group, band.parts) }
 
-  banded = bands.flat_map(band => band.parts)
   prove every part in group {
     any band in bands { band.parts.has(part) }
-  } by {
-    count_of_positive(group, part)
-    permutation_count_of(banded, parts, part)
-    if every band in bands { not band.parts.has(part) } { only_band_count(bands, -1, part) }
   }
 
   // The cuts on either side of the first part's band miss the group.
   index = bands.find_where(band => band.parts.has(group[0])) else return
   home = bands[index]
-  prove every part in group {
-    home.parts.has(part)
-      or high_edge(part, axis) <= home.start - blade
-      or home.end + blade <= low_edge(part, axis)
-  }
 
   stays_on_one_side(group, axis, home.start - blade, blade)
   stays_on_one_side(group, axis, home.end, blade)
-  prove every part in group { home.parts.has(part) }
   prove every part in group { group.count_of(part) <= home.parts.count_of(part) } by {
     only_band_count(bands, index, part)
-    permutation_count_of(banded, parts, part)
   }
-
-  prove is_among(group, home.parts)
 }
 
 proof fn all_stay_together(bands: [Band], parts: [Part], axis: Axis, blade: Int) {
@@ -112,13 +94,7 @@ pub proof fn among_size(chosen: [Part], parts: [Part]) {
   claim chosen.size <= parts.size
 
   last = chosen.last() else return
-  count_of_positive(chosen, last)
   if parts.find(last) is some(index) { among_size(chosen[..chosen.size - 1], parts.without(index)) }
-}
-
-pub proof fn sum_of_weights(bands: [Band], per_part: Int) {
-  claim bands.sum(band => per_part * band.parts.size - 1)
-    == per_part * bands.sum(band => band.parts.size) - bands.size
 }
 
 pub proof fn among_without(chosen: [Part], index: Int, parts: [Part], place: Int) {
