@@ -167,6 +167,9 @@ fn main() -> u8 {
     any read_layout(_) returned drawn { not is_cuttable(drawn) }
   }
 
+  // A refusal is never passed off as success, or as some other trouble.
+  claim if make_program failed Failure { trouble: :obstructed, .. } { result == 1 }
+
   options = cli.read<Options>("panelsaw") catch e { return cli.report(e) }
   run(options.command) catch e {
     return io.report(e.trouble.exit_code, "panelsaw: {system.unquoted_line(e.message)}")
