@@ -56,16 +56,30 @@ account of it passes a check, and that the check ensures all of this:
 - Parts, offcuts and sawdust add up to the sheet's area.
 - If the old writer gives a file for this layout, the two files are the same, byte for byte.
 
-**Proved.** Every obstacle that's found is real. The part is outside the trimmed sheet or against
-its grain, or any edge-to-edge cut between the parts would pass through one of them.
+**Proved.** A layout *can be cut* if every part is inside the trim, none has its grain across the
+sheet's, and some order of edge-to-edge cuts separates them all without touching one. For any sheet,
+blade, trim and parts:
+- Looking for obstacles and planning the cuts always ends, and doesn't crash, given enough memory.
+- A layout that can be cut gets a plan. Any other is refused with at least one obstacle.
+- A refusal by `write` reports just the obstacles that were found in the layout, and exits with 1.
+  That code is never given for a layout that can be cut.
+- Every obstacle is real. A part that's named alone is outside the trimmed sheet or against its
+  grain. Parts that are named together can't be cut apart, and could be without any one of them.
+- An obstacle only names parts that were drawn, and none more often than it was drawn.
 
 **Only tested.**
-- That every layout with no obstacles gets a file that passes the check, and that the obstacles
-  agree with a search of every order of cuts.
-- That a group of obstructing parts could be cut without any one of them.
+- That a plan becomes a file that passes the check. If it didn't, a layout that can be cut would get
+  exit code 4 and no file. The tests generate sheets of any size, and try every blade and every trim
+  up to 50 mm.
+- That a refusal lists every part that's outside or against the grain, and each locked group. The
+  proof only promises one obstacle.
 - The old C writer and reader, which run in a sandbox. The check believes the reader about what a
   file means, and the writer about which layouts are simple rows.
-- Reading a layout's text, and the wording and figures of what's printed.
+- Reading a layout's text, which includes refusing it with exit code 2. The proofs start from the
+  layout that was read.
+- The wording and figures of the reports.
+- That `--out` saves the checked file whole or not at all, and never over the layout. Without
+  `--out`, it's proved that a successful run prints just the checked file.
 
 Nothing has been tried on a real saw. NOTES.md has the open questions.
 
@@ -73,3 +87,4 @@ Nothing has been tried on a real saw. NOTES.md has the open questions.
 FORMAT.md describes the saw file, and legacy/ has the old C code. In src/, `layout_file` reads a
 layout, `obstacles` and `planner` find its cuts with `bands`, and `writer` spells them out.
 `program` checks the result, by having `cutting` replay what the old reader reports.
+`obstacles` also defines which layouts can be cut, and the lemmas for that are in src/proofs/.
