@@ -59,3 +59,10 @@ test "a mistake has its line number, unless it's in the layout as a whole" {
     mistake: :all_trim,
   }
 }
+
+test "a part isn't lost in a comment that ends with a bare carriage return" {
+  expect parse("{heading}# Doors\rpart 0 0 10 10 x Door\n") fails BadLayout {
+    line_number: some(4),
+    ..,
+  }
+}
