@@ -1,4 +1,4 @@
-import ./samples { layout_text, part, rect, two_sides, two_sides_text }
+import ./samples { LineEnd, layout_text, part, rect, two_sides, two_sides_text }
 
 const heading = "sheet 100 80 none\nblade 3\ntrim 0\n"
 
@@ -64,5 +64,19 @@ test "a part isn't lost in a comment that ends with a bare carriage return" {
   expect parse("{heading}# Doors\rpart 0 0 10 10 x Door\n") fails BadLayout {
     line_number: some(4),
     ..,
+  }
+}
+
+// Editors disagree about all but LF and CR LF, so any other is refused at the line that it ends.
+test "no line is hidden in the one before it" {
+  var lines = two_sides_text.lines()
+  lines.insert(each(0..=lines.size), "# A\tnote")
+  at = each(1..lines.size)
+  line_end = each(LineEnd.all)
+  text = lines[..at].join("\n") + line_end.text + lines[at..].join("\n")
+  if line_end is :lf | :cr_lf {
+    expect parse(text) == two_sides()
+  } else {
+    expect parse(text) fails BadLayout { line_number: some(at), .. }
   }
 }

@@ -82,6 +82,18 @@ pub fn layout_text(layout: Layout) -> Text {
   text
 }
 
+// All that Unicode counts as the end of a line.
+pub table LineEnd     | text: Str {
+  lf                  | "\n"
+  cr_lf               | "\r\n"
+  cr                  | "\r"
+  vertical_tab        | "\u{b}"
+  form_feed           | "\u{c}"
+  next_line           | "\u{85}"
+  line_separator      | "\u{2028}"
+  paragraph_separator | "\u{2029}"
+}
+
 // Four parts that chase each other round a square of 33, with room for the blade between them.
 pub fn pinwheel(x: Length, y: Length) -> List<Rect> {
   [
