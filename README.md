@@ -47,6 +47,7 @@ be written, and 4 if a check found a fault in this program.
 
 The first three are each needed once. Measurements are millimetres, up to 99999.9 in steps of 0.1.
 Draw parts at least a blade apart, since nothing is moved, turned or shrunk to fit.
+The text is UTF-8, and its lines end with LF or CR LF. Any other line break is refused.
 
 ## How sure it is
 **Checked on every run.** It's proved that `write` hands over no file unless the old reader's

@@ -4,6 +4,7 @@ import ./layout { Label, Layout, Part, Sheet }
 
 pub table Mistake | message: Str {
   unknown_line    | "expected sheet, blade, trim or part"
+  bad_line_end    | "a line has to end with LF or CR LF"
   bad_sheet       | "expected: sheet LENGTH WIDTH GRAIN"
   bad_blade       | "expected: blade WIDTH"
   bad_trim        | "expected: trim WIDTH"
@@ -62,7 +63,12 @@ fn parse_part(line: Str, words: [Str]) -> Part {
   }
 }
 
+// Some editors end a line at these. What follows one would be lost in a comment or a label.
+const other_line_ends: List<Text> = ["\r", "\u{b}", "\u{c}", "\u{85}", "\u{2028}", "\u{2029}"]
+
 fn Draft.add_line(edit self, line: Str) {
+  if other_line_ends.any(line_end => line.trim().contains(line_end)) { fail Mistake.bad_line_end }
+
   words = line.words().list()
   keyword = words.first() else return
   if keyword.starts_with("#") { return }

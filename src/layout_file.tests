@@ -20,7 +20,12 @@ test "every layout is read as it was written" (layout: Layout) {
   // Spaces at either end aren't part of a label, so these go between brackets.
   parts = layout.parts.map(drawn => Part { ..drawn, label: "({drawn.label})" })
   bracketed = Layout { sheet: layout.sheet, parts }
-  expect parse(layout_text(bracketed)) == bracketed
+  text = layout_text(bracketed)
+  if parts.any(drawn => LineEnd.all.any(line_end => drawn.label.contains(line_end.text))) {
+    expect parse(text) fails BadLayout { mistake: :bad_line_end, .. }
+  } else {
+    expect parse(text) == bracketed
+  }
 }
 
 fn mistake_in(line: Str) -> Mistake? {
@@ -43,7 +48,10 @@ test mistake_in {
   "blade 0"                             => :zero_size
   "part 0 0 1 0 x a"                    => :zero_size
   "part 0 0 1 1 Left side"              => :bad_grain
-  "part 0 0 1 1 x a\rb"                 => :bad_label
+  "part 0 0 1 1 x a\tb"                 => :bad_label
+  "part 0 0 1 1 x a\rb"                 => :bad_line_end
+  "part 0 0 1 1 x\rpart 5 5 1 1 x a"    => :bad_line_end
+  "\u{c}# A new page\r\r"               => none
   "sheet 1 1 x"                         => :repeated
   "blade 3"                             => :repeated
   "trim 0"                              => :repeated
