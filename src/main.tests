@@ -179,3 +179,10 @@ test "read ends quietly if its output is closed, as by head" with scenarios {
     expect process.wait_for_exit(1m) == 141
   })
 }
+
+test "a label's control character doesn't reach the saw" with scenarios {
+  with_tool(() => {
+    expect run_command("write -", input: two_sides_text.replace("Left", "Left\u{9b}"))
+      == refused(2, "-:5: a label can't have a tab or another control character")
+  })
+}
