@@ -1,4 +1,4 @@
-import ./samples { LineEnd, layout_text, part, rect, two_sides, two_sides_text }
+import ./samples { LineEnd, early_characters, layout_text, part, rect, two_sides, two_sides_text }
 
 const heading = "sheet 100 80 none\nblade 3\ntrim 0\n"
 
@@ -86,5 +86,11 @@ test "no line is hidden in the one before it" {
     expect parse(text) == two_sides()
   } else {
     expect parse(text) fails BadLayout { line_number: some(at), .. }
+  }
+}
+
+test "a label may have any character but a control" {
+  for character in early_characters() {
+    expect (mistake_in("part 0 0 1 1 x ({character})") is none) == not character.has_controls()
   }
 }

@@ -1,6 +1,7 @@
 // These tests call the real C code, in its sandbox.
 import ./samples {
-  crosscut, part, rect, rip, small_file, small_layout, small_sheet, two_sides, two_sides_file,
+  crosscut, early_characters, part, rect, rip, small_file, small_layout, small_sheet, two_sides,
+  two_sides_file,
 }
 
 test "the old writer writes the example in FORMAT.md" {
@@ -122,5 +123,12 @@ test refusal {
 test "the old reader refuses a file that's cut short anywhere" {
   for size in 0..two_sides_file.size {
     expect Legacy.read(two_sides_file[..size]) fails BadSawFile { .. }
+  }
+}
+
+test "the old reader takes any character in a label but a control" {
+  for character in early_characters() {
+    file = small_file(["1 PART 000010 - ({character})"])
+    expect (refusal(file) == "accepted") == not character.has_controls()
   }
 }

@@ -94,6 +94,11 @@ pub table LineEnd     | text: Str {
   paragraph_separator | "\u{2029}"
 }
 
+// Every control character is among these, and so is every byte that can follow a character's first.
+pub fn early_characters() -> List<Text> {
+  List.filled_by(0x800, code => "{Char.of(u32(code)) else panic("it's below the surrogates")}")
+}
+
 // Four parts that chase each other round a square of 33, with room for the blade between them.
 pub fn pinwheel(x: Length, y: Length) -> List<Rect> {
   [
