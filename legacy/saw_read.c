@@ -131,6 +131,13 @@ static void trim_sheet(struct reader *r, const struct saw_sheet *sheet) {
   waste(r, piece, take_high, SAW_X, sheet->trim);
 }
 
+/* In UTF-8, the control characters U+0080 to U+009F take two bytes. */
+static int is_at_control(const struct reader *r) {
+  const unsigned char *at = (const unsigned char *)r->at;
+  if (at[0] == 0xC2 && r->end - r->at > 1) return at[1] >= 0x80 && at[1] <= 0x9F;
+  return at[0] < ' ' || at[0] == 0x7F;
+}
+
 /* Reads the grain and label of a part whose size was measured along `axis`. */
 static const char *read_part(struct reader *r, enum saw_axis axis, struct saw_rect rect) {
   struct saw_part part = {.rect = rect};
@@ -140,7 +147,7 @@ static const char *read_part(struct reader *r, enum saw_axis axis, struct saw_re
   else return "expected the part's grain and label";
 
   part.label = r->at;
-  while (r->at < r->end && (unsigned char)*r->at >= ' ' && *r->at != 0x7F) r->at++;
+  while (r->at < r->end && !is_at_control(r)) r->at++;
   part.label_size = (size_t)(r->at - part.label);
   if (part.label_size == 0) return "expected the part's label";
 

@@ -10,7 +10,7 @@ pub data Sheet {
 } where 2 * trim < length and 2 * trim < width
 
 // A label ends a line of a saw file, so a line break in one would start a record of its own.
-pub type Label = Text where not it.is_empty() and it.bytes.all(byte => byte >= ' ' and byte != 0x7f)
+pub type Label = Text where not it.is_empty() and not it.has_controls()
 
 pub data Part { label: Label, rect: Rect, grain: Axis? }
 pub data Layout { sheet: Sheet, parts: List<Part> }
