@@ -186,3 +186,12 @@ test "a label's control character doesn't reach the saw" with scenarios {
       == refused(2, "-:5: a label can't have a tab or another control character")
   })
 }
+
+test "write won't replace a layout that reached it through a pipe" with scenarios {
+  with_tool(() => {
+    write_file("sides", two_sides_text)
+    outcome = run_command("write - -o sides", input: two_sides_text)
+    expect read_file("sides") == two_sides_text
+    expect outcome.exit_code == 2
+  })
+}
