@@ -3,7 +3,8 @@ import server/scenarios {
   CommandResult, check_all_or_nothing, read_file, run_command, start_command, write_file,
 }
 import ./samples {
-  layout_text, row_layout, small_file, small_sheet, two_sides_file, two_sides_text,
+  LineEnd, layout_text, nested_layout, row_layout, small_file, small_sheet, two_sides_file,
+  two_sides_text,
 }
 
 fn with_tool(scene: fn()) { scenarios.run(main, autostart: false, scene) }
@@ -193,5 +194,33 @@ test "write won't replace a layout that reached it through a pipe" with scenario
     outcome = run_command("write - -o sides", input: two_sides_text)
     expect read_file("sides") == two_sides_text
     expect outcome.exit_code == 2
+  })
+}
+
+// On its way through a pipe, a drawing may be edited, converted or joined to others.
+test "no drawing is replaced, whatever was made of it" (drawing: Layout, line_end: LineEnd)
+    with scenarios {
+  lines = layout_text(drawing).lines().map(line => "{line}")
+  with_tool(() => {
+    for kept in [lines.join(line_end.text)] + lines.first_items(4) {
+      for heading in ["", "\u{feff}", "# A note{line_end.text}\t"] {
+        write_file("drawing", heading + kept)
+        expect run_command("write - -o drawing", input: two_sides_text)
+          == refused(2, "--out would replace a layout")
+        expect read_file("drawing") == heading + kept
+      }
+    }
+  })
+}
+
+test "an earlier saw file is replaced, even if it was cut short" (seed: u64, size: Size)
+    with scenarios {
+  earlier = program.make(nested_layout(seed)).file.replace("Part", "part")
+  with_tool(() => {
+    for contents in [earlier[..], earlier.first_bytes(size)] {
+      write_file("a.saw", contents)
+      expect run_command("write - -o a.saw", input: two_sides_text).exit_code == 0
+      expect read_file("a.saw") == two_sides_file
+    }
   })
 }
