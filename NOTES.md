@@ -29,6 +29,6 @@
 - Each group of parts that's locked together is reported by one obstacle. Mending that may uncover
   another in the same group.
 - Parts may share a label. A layout with no parts gives a program that only trims the sheet.
-- `--out` replaces its file whole or not at all, and can't name the layout, even one that's
-  redirected to standard input. If a layout is refused, an earlier file of that name is left as it
-  was.
+- `--out` replaces its file whole or not at all. It exits with 2 if that file holds a drawing, which
+  is taken to mean a line whose first word is `sheet`, `blade`, `trim` or `part`, and with 3 if the
+  file can't be read to find out. If a layout is refused, an earlier file is left as it was.

@@ -79,7 +79,7 @@ blade, trim and parts:
 - Reading a layout's text, which includes refusing it with exit code 2. The proofs start from the
   layout that was read.
 - The wording and figures of the reports.
-- That `--out` saves the checked file whole or not at all, and never over the layout. Without
+- That `--out` saves the checked file whole or not at all, and never over a layout. Without
   `--out`, it's proved that a successful run prints just the checked file.
 
 Nothing has been tried on a real saw. NOTES.md has the open questions.

@@ -103,23 +103,26 @@ fn deliver(file: Str, out: cli.File?) {
   io.save_or_print(out?.path(), add => add(file)) catch e { fail lost_output(e) }
 }
 
-fn is_read_from(path: Path, input: cli.FileOrDash, stdin_file: io.Stat?) -> Bool {
-  if input.file() is some(named) { return io.is_same_file(named.path(), path) }
-  redirected = stdin_file else return false
-  io.stat(path) is some(found) and found.is_same_file(redirected)
+// Only a regular file is read, since a pipe or a terminal would wait for input.
+fn holds_a_layout(path: Path) -> Bool {
+  io.stat(path) is some(found)
+    and found.kind is :file
+    and layout_file.has_layout_line(io.read(path).utf8_lossy())
 }
 
-fn refuse_to_replace(input: cli.FileOrDash, stdin_file: io.Stat?, out: cli.File?) {
+// This goes by what the file holds, because a pipe doesn't say where its layout came from.
+fn refuse_to_replace(out: cli.File?) {
   target = out else return
-  is_same = is_read_from(target.path(), input, stdin_file) catch e { fail lost_output(e) }
-  if is_same {
-    fail Failure { trouble: :bad_input, message: "--out would replace the layout" }
+  is_layout = holds_a_layout(target.path()) catch e { fail lost_output(e) }
+  if is_layout {
+    fail Failure { trouble: :bad_input, message: "--out would replace a layout" }
   }
 }
 
 fn write_program(input: cli.FileOrDash, out: cli.File?) {
   claim never uses Stdout except [deliver]
   claim never uses files except [read_layout, refuse_to_replace, deliver]
+  claim before deliver(_, target) { refuse_to_replace(target) returned _ }
 
   // It has no reason of its own to withhold a file.
   claim if succeeds { deliver returned _ }
@@ -131,10 +134,8 @@ fn write_program(input: cli.FileOrDash, out: cli.File?) {
     any read_layout(_) returned drawn { not is_cuttable(drawn) }
   }
 
-  // Standard input only says which file it comes from until it's been read.
-  stdin_file = if Stdin.stat_file() is :ok(stat) { some(stat) } else { none }
   layout = read_layout(input)
-  refuse_to_replace(input, stdin_file, out)
+  refuse_to_replace(out)
   made = make_program(layout)
   deliver(made.file, out)
   io.print_error(report.summary(made))

@@ -141,7 +141,7 @@ test "write says where a layout has a mistake" with scenarios {
 test "write won't replace its own layout, and reports a file that it can't save" with scenarios {
   with_tool(() => {
     write_file("sides", two_sides_text)
-    expect run_command("write sides -o ./sides") == refused(2, "--out would replace the layout")
+    expect run_command("write sides -o ./sides") == refused(2, "--out would replace a layout")
     expect read_file("sides") == two_sides_text
     expect run_command("write sides -o nowhere/a.saw")
       == refused(3, `couldn't write the output: "nowhere/a.saw": no such file or folder`)

@@ -36,10 +36,20 @@ cmp saved.saw sides.saw
 
 cp sides.txt drawing.txt
 expect_exit 2 "$PROGRAM" write - --out drawing.txt < drawing.txt
-expect_text err '--out would replace the layout'
+expect_text err '--out would replace a layout'
 cmp drawing.txt sides.txt
-expect_exit 0 "$PROGRAM" write - --out drawing.txt < sides.txt
-cmp drawing.txt sides.saw
+cat drawing.txt | expect_exit 2 "$PROGRAM" write - --out drawing.txt
+expect_exit 2 "$PROGRAM" write - --out drawing.txt < sides.txt
+ln -s drawing.txt link
+expect_exit 2 "$PROGRAM" write sides.txt --out link
+cmp drawing.txt sides.txt
+
+echo 'Some other file' > other
+expect_exit 0 "$PROGRAM" write - --out other < sides.txt
+cmp other sides.saw
+expect_exit 0 "$PROGRAM" write sides.txt --out /dev/stdout
+cmp out sides.saw
+timeout 60 "$PROGRAM" write sides.txt --out /dev/stdout 2> err | cmp - sides.saw
 
 sed 's/783.2/733.1/' sides.txt > tight.txt
 expect_exit 1 "$PROGRAM" write tight.txt
