@@ -43,6 +43,7 @@ claim before deliver(file, _) {
 }
 
 claim never uses files except [files.read, deliver]
+claim never uses Stdout except [deliver, list_cuts, cli.read, cli.report]
 
 fn read_input(file: cli.FileOrDash) -> Text {
   bytes = io.reader_or_stdin(file.path()).read_all() catch e {
@@ -124,6 +125,11 @@ fn write_program(input: cli.FileOrDash, out: cli.File?) {
   claim never uses files except [read_layout, refuse_to_replace, deliver]
   claim before deliver(_, target) { refuse_to_replace(target) returned _ }
 
+  // It reads and writes where it was asked to, and hands the file over once.
+  claim before read_layout(source) { source == input }
+  claim before deliver(_, target) { target == out }
+  claim deliver.calls.size <= 1
+
   // It has no reason of its own to withhold a file.
   claim if succeeds { deliver returned _ }
   claim if fails {
@@ -156,6 +162,13 @@ fn list_cuts(file: cli.FileOrDash) {
 }
 
 fn run(command: Command) {
+  // Asked to write, it does that once, and nothing else.
+  claim if command is :write(layout, options) {
+    list_cuts never called
+      and deliver.calls.size <= 1
+      and (fails or write_program(layout, options.out) returned _)
+  }
+
   match command {
     :write(layout, options) => write_program(layout, options.out)
     :read(file) => list_cuts(file)
@@ -170,6 +183,15 @@ fn main() -> u8 {
 
   // A refusal is never passed off as success, or as some other trouble.
   claim if make_program failed Failure { trouble: :obstructed, .. } { result == 1 }
+
+  // It only exits with 0 after doing what it was asked, once.
+  claim run.calls.size <= 1
+  claim before run(command) {
+    any cli.read<Options>(_) returned asked { asked.command == command }
+  }
+
+  claim if result == 0 { run returned _ or cli.read<Options> failed _ }
+  claim cli.report never called or run never called
 
   options = cli.read<Options>("panelsaw") catch e { return cli.report(e) }
   run(options.command) catch e {
