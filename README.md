@@ -53,7 +53,7 @@ The text is UTF-8, and its lines end with LF or CR LF. Any other line break is r
 **Checked on every run.** It's proved that `write` hands over no file unless the old reader's
 account of it passes a check, and that the check ensures all of this:
 - The parts are just those in the layout, with their size, place, grain direction and label.
-- No cut passes through a part, and each goes from edge to edge of its piece.
+- No cut passes through a part, and each goes from edge to edge of a piece that's already free.
 - Parts, offcuts and sawdust add up to the sheet's area.
 - If the old writer gives a file for this layout, the two files are the same, byte for byte.
 
@@ -66,14 +66,14 @@ blade, trim and parts:
   That code is never given for a layout that can be cut.
 - Every obstacle is real. A part that's named alone is outside the trimmed sheet or against its
   grain. Parts that are named together can't be cut apart, and could be without any one of them.
+- Every part that's outside the trimmed sheet or against its grain is named.
 - An obstacle only names parts that were drawn, and none more often than it was drawn.
 
 **Only tested.**
 - That a plan becomes a file that passes the check. If it didn't, a layout that can be cut would get
   exit code 4 and no file. The tests generate sheets of any size, and try every blade and every trim
   up to 50 mm.
-- That a refusal lists every part that's outside or against the grain, and each locked group. The
-  proof only promises one obstacle.
+- That a refusal lists every locked group of parts, and not just one.
 - The old C writer and reader, which run in a sandbox. The check believes the reader about what a
   file means, and the writer about which layouts are simple rows.
 - Reading a layout's text, which includes refusing it with exit code 2. The proofs start from the

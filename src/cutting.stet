@@ -139,6 +139,11 @@ fn sides(cut: Cut, piece: Rect) -> List<Rect> {
 
 // A saw file works on its newest pieces, at their low ends, so each search starts from the end.
 fn Cutting.make_cut(edit self, cut: Cut) {
+  // The piece that a cut goes across had already been cut free.
+  claim if succeeds {
+    @passes.last() is some(pass) and (old @loose).has(pass.piece)
+  }
+
   index =
     @loose.find_last_where(piece => can_cut(cut, piece, @sheet.blade)) else fail Impossible.cut
   piece = @loose.remove(index)

@@ -87,6 +87,12 @@ spec fn is_real(obstacle: Obstacle, layout: Layout) -> Bool {
   }
 }
 
+// If the part is outside the trim or against the grain, one of the obstacles says so.
+spec fn is_named_if_unsuited(part: Part, sheet: Sheet, obstacles: [Obstacle]) -> Bool {
+  (not is_outside(part, sheet) or obstacles.has(:outside(part)))
+    and (not is_against_grain(part, sheet) or obstacles.has(:against_grain(part)))
+}
+
 pub fn find(layout: Layout) -> List<Obstacle> {
   claim terminates
 
@@ -97,6 +103,8 @@ pub fn find(layout: Layout) -> List<Obstacle> {
     every part in layout.parts { suits(part, layout.sheet) }
   }
 
+  claim every part in layout.parts { is_named_if_unsuited(part, layout.sheet, result) }
+
   // No knot is missed.
   claim if result.is_empty() { not has_knot(layout.parts, layout.sheet.blade) }
 
@@ -104,6 +112,7 @@ pub fn find(layout: Layout) -> List<Obstacle> {
   var obstacles = List<Obstacle>()
   for index, part in layout.parts {
     invariant obstacles.is_empty() == every done in layout.parts[..index] { suits(done, sheet) }
+    invariant every done in layout.parts[..index] { is_named_if_unsuited(done, sheet, obstacles) }
 
     if not sheet.usable().contains(part.rect) { obstacles.push(:outside(part)) }
     if sheet.grain is some(grain) and part.grain == grain.other() {
@@ -112,6 +121,8 @@ pub fn find(layout: Layout) -> List<Obstacle> {
   }
 
   for knot in find_knots(layout.parts, sheet.blade) {
+    invariant every part in layout.parts { is_named_if_unsuited(part, sheet, obstacles) }
+
     obstacles.push(:knot(narrow(knot, sheet.blade)))
   }
 
