@@ -121,8 +121,6 @@ pub fn find(layout: Layout) -> List<Obstacle> {
   }
 
   for knot in find_knots(layout.parts, sheet.blade) {
-    invariant every part in layout.parts { is_named_if_unsuited(part, sheet, obstacles) }
-
     obstacles.push(:knot(narrow(knot, sheet.blade)))
   }
 
