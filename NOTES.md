@@ -8,6 +8,16 @@
   part starts at the same y and has the same width.
 - **May the blade overhang the edge of a piece?** Taken to be yes, so a sliver that's thinner than
   the blade is shaved off as sawdust. If the saw can't do that, such layouts should be refused.
+- **Should simple rows be refused if a part's grain crosses the sheet's?** They are, although the old
+  writer gives a file for them, so rule 1 wins over rule 5.
+- **Should a refused layout remove the earlier `--out` file?** It's kept, so someone who misses the
+  refusal could saw the last version of the drawing.
+- **Should `--out` only ever replace a saw file?** It spares drawings, but replaces any other file,
+  even a spreadsheet that was converted to a layout on its way through a pipe.
+- **Should measurements have just one spelling?** `1e3`, `+3` and `.5` are accepted. So is `1.200`,
+  as 1.2 mm, which is wrong for a shop that separates thousands with a point.
+- **Should a label be limited?** It's all the rest of its line. That includes a `# note`, and even a
+  second part, if two files were joined and the first had no final line break.
 
 ## Rules that must always hold
 1. Every part comes off the saw exactly as I drew it: its size, its place and its grain direction.
