@@ -224,3 +224,13 @@ test "an earlier saw file is replaced, even if it was cut short" (seed: u64, siz
     }
   })
 }
+
+const bad_measurement =
+  "a measurement is written like 1200 or 3.2, from 0 to 99999.9 mm, in steps of 0.1"
+
+test "a point between the thousands doesn't make a shelf 1.2 mm long" with scenarios {
+  with_tool(() => {
+    write_file("a.txt", "sheet 2440 1220 x\nblade 3.2\ntrim 10\npart 10 10 1.200 300 x Shelf\n")
+    expect run_command("write a.txt") == refused(2, "a.txt:4: {bad_measurement}")
+  })
+}
