@@ -33,7 +33,27 @@ type Draft {
   parts: List<Part> = [],
 }
 
+spec fn is_digits(text: [u8]) -> Bool {
+  text.size > 0 and every byte in text { '0' <= byte <= '9' }
+}
+
+// The size that a word stands for, if it's digits and then perhaps a point and one or two more.
+spec fn hundredths_in(word: Str) -> Int? {
+  (whole, after_point) = word.cut('.')
+  if not is_digits(whole) { return none }
+  decimals = after_point else return 100 * value_of_digits(whole, 10)
+  if not is_digits(decimals) or decimals.size > 2 { return none }
+  scale = if decimals.size == 1 { 10 } else { 1 }
+  100 * value_of_digits(whole, 10) + scale * value_of_digits(decimals, 10)
+}
+
 fn parse_length(word: Str) -> Length {
+  // A measurement is read as the size that was written, and only refused if that's no Length.
+  claim if succeeds { hundredths_in(word) == 10 * result }
+  claim every length: Length {
+    if hundredths_in(word) == 10 * length { succeeds }
+  }
+
   millimetres = Millimetres.read(word) else fail Mistake.bad_measurement
   Length.of(millimetres.units) else fail Mistake.bad_measurement
 }

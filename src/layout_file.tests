@@ -94,3 +94,67 @@ test "a label may have any character but a control" {
     expect (mistake_in("part 0 0 1 1 x ({character})") is none) == not character.has_controls()
   }
 }
+
+// A layout with this word for one of its eight measurements, and the number of the line that has
+// it.
+fn text_with(word: Str, at: Size) -> (Text, Int) {
+  var words: List<Str> = ["99999.9", "99999.9", "3", "0", "1", "2", "3", "4"]
+  words[at] = word
+  text = "sheet {words[..2].join(" ")} x\nblade {words[2]}\ntrim {words[3]}\n"
+    + "part {words[4..].join(" ")} x a"
+  (text, at.clamp(1, 4))
+}
+
+fn measurements_of(layout: Layout) -> List<Int> {
+  Sheet { length, width, blade, trim, .. } = layout.sheet
+  Rect { x, y } = layout.parts[0].rect
+  [length, width, blade, trim, x.start, y.start, x.size, y.size]
+}
+
+// Any of the eight may be this large, even the trim.
+type AnyMeasurement = Int where 1 <= it <= 499_999
+
+test "on every line, a measurement is read as the size that was written" (size: AnyMeasurement) {
+  (whole, tenth) = (size / 10, size % 10)
+  var spellings: List<Text> = ["{whole}.{tenth}", "{whole}.{tenth}0"]
+  if tenth == 0 { spellings.push("{whole}") }
+  for at in 0..8 {
+    for spelling in spellings {
+      for zeros in [0, 1, 30] {
+        (text, _) = text_with("0".repeat(zeros) + spelling, at)
+        expect measurements_of(parse(text))[at] == size
+      }
+    }
+  }
+}
+
+test "on every line, any other way to write a number is refused" (size: AnyMeasurement) {
+  (whole, tenth) = (size / 10, size % 10)
+  spellings: List<Text> = [
+    "{whole}.{tenth}00",
+    "{whole},{tenth}00",
+    "{whole}.{tenth}00.0",
+    "{whole}_{tenth}00",
+    "{whole}.{tenth}5",
+    "{whole},{tenth}",
+    "{whole}.",
+    ".{tenth}",
+    "{size}e-1",
+    "{tenth}E3",
+    "+{whole}",
+    "{whole}.+{tenth}",
+    "-0",
+    "0x{tenth}",
+    "{whole}mm",
+    "{whole}\u{ff10}",
+  ]
+  for at in 0..8 {
+    for spelling in spellings {
+      (text, line_number) = text_with(spelling, at)
+      expect parse(text) fails BadLayout {
+        line_number: some(line_number),
+        mistake: :bad_measurement,
+      }
+    }
+  }
+}
