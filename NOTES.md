@@ -14,8 +14,6 @@
   refusal could saw the last version of the drawing.
 - **Should `--out` only ever replace a saw file?** It spares drawings, but replaces any other file,
   even a spreadsheet that was converted to a layout on its way through a pipe.
-- **Should measurements have just one spelling?** `1e3`, `+3` and `.5` are accepted. So is `1.200`,
-  as 1.2 mm, which is wrong for a shop that separates thousands with a point.
 - **Should a label be limited?** It's all the rest of its line. That includes a `# note`, and even a
   second part, if two files were joined and the first had no final line break.
 
@@ -27,6 +25,7 @@
 5. A layout of simple rows gives the same file as the old writer did, byte for byte.
 6. My layout is only refused if it can't be cut, and the parts that are named really are in the way.
 7. I never get a file that the old reader hasn't read back correctly.
+8. A measurement is read as the size that I wrote, or the layout is refused.
 
 ## Other rules that a user would notice
 - A measurement that's finer than 0.1 mm is refused, and never rounded. Enter a 3.175 blade as 3.2.

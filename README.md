@@ -45,9 +45,13 @@ be written, and 4 if a check found a fault in this program.
 | `trim WIDTH` | What comes off each of the four edges, including the blade's width. It may be 0. |
 | `part X Y LENGTH WIDTH GRAIN LABEL` | The finished part, placed by its lowest corner on the untrimmed sheet. Its length is along x. |
 
-The first three are each needed once. Measurements are millimetres, up to 99999.9 in steps of 0.1.
-Draw parts at least a blade apart, since nothing is moved, turned or shrunk to fit.
-The text is UTF-8, and its lines end with LF or CR LF. Any other line break is refused.
+The first three are each needed once. Draw parts at least a blade apart, since nothing is moved,
+turned or shrunk to fit. The text is UTF-8, and its lines end with LF or CR LF. Any other line break
+is refused.
+
+Measurements are millimetres, from 0 to 99999.9 in steps of 0.1. Write one or more of the digits 0
+to 9 and then, if you like, a point and one or two digits, as in `600`, `0600`, `3.2` or `600.00`.
+Anything else is refused, such as `1.200`, `600.000`, `3.25`, `1e3`, `+3`, `-0`, `.5` or `300.`.
 
 ## How sure it is
 **Checked on every run.** It's proved that `write` hands over no file unless the old reader's
@@ -69,6 +73,9 @@ blade, trim and parts:
 - Every part that's outside the trimmed sheet or against its grain is named.
 - An obstacle only names parts that were drawn, and none more often than it was drawn.
 
+It's also proved that a word is read as a measurement just when it follows the rule above, and then
+as exactly the size that it gives.
+
 **Only tested.**
 - That a plan becomes a file that passes the check. If it didn't, a layout that can be cut would get
   exit code 4 and no file. The tests generate sheets of any size, and try every blade and every trim
@@ -76,8 +83,8 @@ blade, trim and parts:
 - That a refusal lists every locked group of parts, and not just one.
 - The old C writer and reader, which run in a sandbox. The check believes the reader about what a
   file means, and the writer about which layouts are simple rows.
-- Reading a layout's text, which includes refusing it with exit code 2. The proofs start from the
-  layout that was read.
+- The rest of reading a layout's text, which includes putting each measurement in its place, and
+  refusing a mistake with exit code 2. The other proofs start from the layout that was read.
 - The wording and figures of the reports.
 - That `--out` saves the checked file whole or not at all, and never over a layout. Without
   `--out`, it's proved that a successful run prints just the checked file.

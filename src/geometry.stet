@@ -5,7 +5,6 @@ pub const max_length = 999_999  // A saw file has six digits for a measurement.
 
 pub type Length = Int where 0 <= it <= max_length
 pub type Extent = Int where 1 <= it <= max_length
-pub type Millimetres = Decimal(1)  // How people write a measurement. Its units are tenths.
 
 // x runs along the sheet's length, and y across its width.
 pub type Axis = x | y

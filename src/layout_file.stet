@@ -1,5 +1,5 @@
 // Reads a drawn layout from text. README.md describes the format.
-import ./geometry { Axis, Extent, Length, Millimetres, Rect, Span }
+import ./geometry { Axis, Extent, Length, Rect, Span, max_length }
 import ./layout { Label, Layout, Part, Sheet }
 
 pub table Mistake | message: Str {
@@ -9,7 +9,7 @@ pub table Mistake | message: Str {
   bad_blade       | "expected: blade WIDTH"
   bad_trim        | "expected: trim WIDTH"
   bad_part        | "expected: part X Y LENGTH WIDTH GRAIN LABEL"
-  bad_measurement | "a measurement is from 0 to 99999.9 mm, in steps of 0.1"
+  bad_measurement | "a measurement is written like 1200 or 3.2, from 0 to 99999.9 mm, in steps of 0.1"
   zero_size       | "a size can't be 0"
   bad_grain       | "a grain is x, y or none"
   bad_label       | "a label can't have a tab or another control character"
@@ -54,8 +54,13 @@ fn parse_length(word: Str) -> Length {
     if hundredths_in(word) == 10 * length { succeeds }
   }
 
-  millimetres = Millimetres.read(word) else fail Mistake.bad_measurement
-  Length.of(millimetres.units) else fail Mistake.bad_measurement
+  (whole, decimals) = word.cut('.')
+  millimetres = whole.parse_digits_max(10, max_length / 10) else fail Mistake.bad_measurement
+
+  // Even a third 0 is refused, since some people write 1200 as 1.200.
+  ([digit] | [digit, '0']) = (decimals else "0").bytes else fail Mistake.bad_measurement
+  tenths = digit.to_digit(10) else fail Mistake.bad_measurement
+  10 * millimetres + tenths
 }
 
 fn parse_extent(word: Str) -> Extent { Extent.of(parse_length(word)) else fail Mistake.zero_size }

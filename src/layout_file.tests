@@ -28,6 +28,20 @@ test "every layout is read as it was written" (layout: Layout) {
   }
 }
 
+test parse_length {
+  "600"       => 6000
+  "0600"      => 6000
+  "3.2"       => 32
+  "600.00"    => 6000
+  "0"         => 0
+  "099999.90" => 999_999
+}
+
+test "a measurement that's unclear, too fine or too large is refused" {
+  word = each("1.200", "600.000", "3.25", "1e3", "+3", "-0", ".5", "300.", ".", "100000.0")
+  expect parse_length(word) fails Mistake.bad_measurement
+}
+
 fn mistake_in(line: Str) -> Mistake? {
   _ = parse("{line}\n{heading}") catch e { return e.mistake }
   none

@@ -234,3 +234,15 @@ test "a point between the thousands doesn't make a shelf 1.2 mm long" with scena
     expect run_command("write a.txt") == refused(2, "a.txt:4: {bad_measurement}")
   })
 }
+
+test "a piped layout may have spare zeros, but no exponent" with scenarios {
+  exponent = "sheet 2440 1220 x\nblade 3.2\ntrim 1e1\npart 10 10 600 300 x Shelf\n"
+  zeros = "sheet 2440.00 1220.0 x\nblade 3.20\ntrim 010\npart 10 10.00 0600 300.50 x Shelf # 2\n"
+  file = "PANELSAW 1\r\nSHEET 024400 012200 X\r\nBLADE 000032\r\nTRIM 000100\r\n"
+    + "1 STRIP 003005\r\n2 PART 006000 A Shelf # 2\r\nEND 3F57CE67\r\n"
+  with_tool(() => {
+    expect run_command("write -", input: exponent) == refused(2, "-:3: {bad_measurement}")
+    outcome = run_command("write -", input: zeros)
+    expect (outcome.exit_code, outcome.stdout) == (0, file)
+  })
+}

@@ -1,11 +1,12 @@
 // What the command says to people. Measurements are shown in millimetres.
 import unicode
 import ./cutting { Cutting, Pass }
-import ./geometry { Axis, Millimetres, Rect }
+import ./geometry { Axis, Rect }
 import ./layout { Part, Sheet }
 import ./obstacles { Obstacle }
 import ./program { FailedCheck, Program, Writer }
 
+type Millimetres = Decimal(1)
 type SquareMillimetres = Decimal(2)
 
 fn mm(tenths: Int) -> Text { Millimetres.units(tenths).text().without_trailing_zeros() }
