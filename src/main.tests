@@ -246,3 +246,16 @@ test "a piped layout may have spare zeros, but no exponent" with scenarios {
     expect (outcome.exit_code, outcome.stdout) == (0, file)
   })
 }
+
+const not_a_saw_file = "--out would replace a file that isn't a saw file"
+const cut_list = "label,length,width\nShelf,600,300\n"
+const shelf = "sheet 2440 1220 x\nblade 3.2\ntrim 10\npart 10 10 600 300 x Shelf\n"
+
+test "write won't replace the cut list that its layout was converted from" with scenarios {
+  with_tool(() => {
+    write_file("cuts.csv", cut_list)
+    outcome = run_command("write - --out cuts.csv", input: shelf)
+    expect read_file("cuts.csv") == cut_list
+    expect outcome == refused(2, not_a_saw_file)
+  })
+}
