@@ -111,8 +111,28 @@ fn holds_a_layout(path: Path) -> Bool {
     and layout_file.has_layout_line(io.read(path).utf8_lossy())
 }
 
+spec fn is_expendable(contents: [u8]) -> Bool {
+  contents.is_empty() or contents.starts_with("PANELSAW 1")
+}
+
 // This goes by what the file holds, because a pipe doesn't say where its layout came from.
 fn refuse_to_replace(out: cli.File?) {
+  claim never uses files except [files.read]
+  claim if succeeds and out is some(target) { io.stat(target.path()) returned _ }
+
+  // A regular file gets past only if it's empty or a saw file, and no other is called a mistake.
+  claim every contents: List<u8> {
+    if out is some(target) and io.holds(target.path().display(), contents) {
+      is_precious = not is_expendable(contents)
+        and any io.stat(_) returned stat { stat is some(found) and found.kind is :file }
+      if succeeds {
+        not is_precious
+      } else {
+        is_precious or fails Failure { trouble: :lost_output, .. }
+      }
+    }
+  }
+
   target = out else return
   is_layout = holds_a_layout(target.path()) catch e { fail lost_output(e) }
   if is_layout {

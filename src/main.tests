@@ -1,6 +1,7 @@
 // These tests run the real main, and the real C code, on a simulated machine.
 import server/scenarios {
-  CommandResult, check_all_or_nothing, read_file, run_command, start_command, write_file,
+  CommandResult, check_all_or_nothing, read_file, read_file_bytes, run_command, start_command,
+  write_file,
 }
 import ./samples {
   LineEnd, layout_text, nested_layout, row_layout, small_file, small_sheet, two_sides_file,
@@ -257,5 +258,47 @@ test "write won't replace the cut list that its layout was converted from" with 
     outcome = run_command("write - --out cuts.csv", input: shelf)
     expect read_file("cuts.csv") == cut_list
     expect outcome == refused(2, not_a_saw_file)
+  })
+}
+
+fn expect_kept(contents: [u8]) {
+  write_file("mine", contents)
+  expect run_command("write - -o mine", input: two_sides_text) == refused(2, not_a_saw_file)
+  expect read_file_bytes("mine") == contents
+}
+
+test "a file is kept unless it's empty or begins as a saw file does" (contents: List<u8>)
+    with scenarios {
+  if contents.is_empty() or contents.starts_with("PANELSAW 1") { return }
+  with_tool(() => {
+    expect_kept(contents)
+    expect_kept(concat([contents, two_sides_file]))
+  })
+}
+
+test "a file is kept if its first ten bytes are only nearly a saw file's" with scenarios {
+  with_tool(() => {
+    for heading in [" ", "\n", "\0", "\u{feff}"] {
+      expect_kept(heading)
+      expect_kept(heading + two_sides_file)
+    }
+
+    for at in 0..10 {
+      var changed = copy two_sides_file.bytes
+      changed[at] ^= 0x20
+      expect_kept(changed)
+      if at > 0 { expect_kept(two_sides_file[..at]) }
+    }
+  })
+}
+
+test "an empty file is replaced, and so is a saw file with any damage" (rest: List<u8>)
+    with scenarios {
+  with_tool(() => {
+    for contents in [[], concat(["PANELSAW 1", rest]), concat([two_sides_file, two_sides_text])] {
+      write_file("a.saw", contents)
+      expect run_command("write - -o a.saw", input: two_sides_text).exit_code == 0
+      expect read_file("a.saw") == two_sides_file
+    }
   })
 }
