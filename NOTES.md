@@ -12,8 +12,6 @@
   writer gives a file for them, so rule 1 wins over rule 5.
 - **Should a refused layout remove the earlier `--out` file?** It's kept, so someone who misses the
   refusal could saw the last version of the drawing.
-- **Should `--out` only ever replace a saw file?** It spares drawings, but replaces any other file,
-  even a spreadsheet that was converted to a layout on its way through a pipe.
 - **Should a label be limited?** It's all the rest of its line. That includes a `# note`, and even a
   second part, if two files were joined and the first had no final line break.
 
@@ -26,6 +24,7 @@
 6. My layout is only refused if it can't be cut, and the parts that are named really are in the way.
 7. I never get a file that the old reader hasn't read back correctly.
 8. A measurement is read as the size that I wrote, or the layout is refused.
+9. `--out` never destroys anything but an earlier saw file.
 
 ## Other rules that a user would notice
 - A measurement that's finer than 0.1 mm is refused, and never rounded. Enter a 3.175 blade as 3.2.
@@ -38,6 +37,9 @@
 - Each group of parts that's locked together is reported by one obstacle. Mending that may uncover
   another in the same group.
 - Parts may share a label. A layout with no parts gives a program that only trims the sheet.
-- `--out` replaces its file whole or not at all. It exits with 2 if that file holds a drawing, which
-  is taken to mean a line whose first word is `sheet`, `blade`, `trim` or `part`, and with 3 if the
-  file can't be read to find out. If a layout is refused, an earlier file is left as it was.
+- `--out` replaces its file whole or not at all. If a layout is refused, an earlier file is left as
+  it was.
+- A file that `--out` may not replace is reported after a mistake in the layout's text, and before
+  any obstacles.
+- If standard output is redirected to a regular file, `--out /dev/stdout` counts as a link to that
+  file, and likewise for standard error. To append to a file of other text, leave `--out` off.

@@ -28,6 +28,10 @@ takes `-` for standard input. The last example is refused:
       West: 300 x 600 at 10, 313.2
     panelsaw: this layout can't be cut
 
+`--out` only replaces a regular file if it's empty or begins with `PANELSAW 1`, even if the rest is
+damaged. Any other, also one behind a link, is left as it was, with exit code 2, or 3 if it can't be
+read to find out. New files, devices and pipes are simply written.
+
 The exit code is 1 if the layout can't be cut, 2 for a bad input or option, 3 if the output couldn't
 be written, and 4 if a check found a fault in this program.
 
@@ -73,8 +77,12 @@ blade, trim and parts:
 - Every part that's outside the trimmed sheet or against its grain is named.
 - An obstacle only names parts that were drawn, and none more often than it was drawn.
 
-It's also proved that a word is read as a measurement just when it follows the rule above, and then
-as exactly the size that it gives.
+These are proved too:
+- A word is read as a measurement just when it follows the rule above, and then as exactly the size
+  that it gives.
+- `write` looks at the `--out` file before it saves, and doesn't save if it finds a regular file that
+  isn't empty and doesn't begin with `PANELSAW 1`. It looks once, before planning the cuts, so it
+  wouldn't notice a file that another program put there after that.
 
 **Only tested.**
 - That a plan becomes a file that passes the check. If it didn't, a layout that can be cut would get
@@ -86,8 +94,8 @@ as exactly the size that it gives.
 - The rest of reading a layout's text, which includes putting each measurement in its place, and
   refusing a mistake with exit code 2. The other proofs start from the layout that was read.
 - The wording and figures of the reports.
-- That `--out` saves the checked file whole or not at all, and never over a layout. Without
-  `--out`, it's proved that a successful run prints just the checked file.
+- That `--out` saves the checked file whole or not at all, and how it treats links, devices and
+  pipes. Without `--out`, it's proved that a successful run prints just the checked file.
 
 Nothing has been tried on a real saw. NOTES.md has the open questions.
 

@@ -143,9 +143,3 @@ pub fn parse(text: Str) -> Layout {
   sheet = draft.sheet() catch mistake { fail BadLayout { mistake } }
   Layout { sheet, parts: take draft.parts }
 }
-
-// Whether the text is any of a drawing, even one that has mistakes or other line ends.
-pub fn has_layout_line(take text: Text) -> Bool {
-  for line_end in other_line_ends { text = text.replace(line_end, "\n") }
-  text.lines().any(line => line.words().first() is some("sheet" | "blade" | "trim" | "part"))
-}

@@ -11,6 +11,7 @@ import ./obstacles { is_cuttable }
 import ./planner
 import ./program { Program }
 import ./report
+import ./writer
 
 // Writes and reads a panel saw's programs.
 data Options { command: Command }
@@ -105,10 +106,12 @@ fn deliver(file: Str, out: cli.File?) {
 }
 
 // Only a regular file is read, since a pipe or a terminal would wait for input.
-fn holds_a_layout(path: Path) -> Bool {
-  io.stat(path) is some(found)
-    and found.kind is :file
-    and layout_file.has_layout_line(io.read(path).utf8_lossy())
+fn may_replace(path: Path) -> Bool {
+  found = io.stat(path) else return true
+  if found.kind is not :file { return true }
+
+  var file = io.reader(path)
+  file.fill(writer.first_line.size) == 0 or file.buffered().starts_with(writer.first_line)
 }
 
 spec fn is_expendable(contents: [u8]) -> Bool {
@@ -120,7 +123,7 @@ fn refuse_to_replace(out: cli.File?) {
   claim never uses files except [files.read]
   claim if succeeds and out is some(target) { io.stat(target.path()) returned _ }
 
-  // A regular file gets past only if it's empty or a saw file, and no other is called a mistake.
+  // It stops at any regular file that's worth keeping, and otherwise only if it couldn't look.
   claim every contents: List<u8> {
     if out is some(target) and io.holds(target.path().display(), contents) {
       is_precious = not is_expendable(contents)
@@ -134,9 +137,12 @@ fn refuse_to_replace(out: cli.File?) {
   }
 
   target = out else return
-  is_layout = holds_a_layout(target.path()) catch e { fail lost_output(e) }
-  if is_layout {
-    fail Failure { trouble: :bad_input, message: "--out would replace a layout" }
+  is_allowed = may_replace(target.path()) catch e { fail lost_output(e) }
+  if not is_allowed {
+    fail Failure {
+      trouble: :bad_input,
+      message: "--out would replace a file that isn't a saw file",
+    }
   }
 }
 

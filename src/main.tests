@@ -1,4 +1,5 @@
 // These tests run the real main, and the real C code, on a simulated machine.
+import file_details
 import server/scenarios {
   CommandResult, check_all_or_nothing, read_file, read_file_bytes, run_command, start_command,
   write_file,
@@ -13,6 +14,8 @@ fn with_tool(scene: fn()) { scenarios.run(main, autostart: false, scene) }
 fn refused(exit_code: u8, message: Str) -> CommandResult {
   CommandResult { exit_code, stderr: "panelsaw: {message}\n" }
 }
+
+const not_a_saw_file = "--out would replace a file that isn't a saw file"
 
 test "read lists the cuts, parts, offcuts and areas" with scenarios {
   file = small_file(["1 STRIP 000030", "2 WASTE 000002", "2 PART 000055 P Tür"])
@@ -123,10 +126,10 @@ test "write names every kind of obstacle, and leaves an earlier file alone" with
 
     """
   with_tool(() => {
-    write_file("a.saw", "earlier")
+    write_file("a.saw", two_sides_file)
     expect run_command("write - -o a.saw", input: layout)
       == CommandResult { exit_code: 1, stderr: expected }
-    expect read_file("a.saw") == "earlier"
+    expect read_file("a.saw") == two_sides_file
   })
 }
 
@@ -142,7 +145,7 @@ test "write says where a layout has a mistake" with scenarios {
 test "write won't replace its own layout, and reports a file that it can't save" with scenarios {
   with_tool(() => {
     write_file("sides", two_sides_text)
-    expect run_command("write sides -o ./sides") == refused(2, "--out would replace a layout")
+    expect run_command("write sides -o ./sides") == refused(2, not_a_saw_file)
     expect read_file("sides") == two_sides_text
     expect run_command("write sides -o nowhere/a.saw")
       == refused(3, `couldn't write the output: "nowhere/a.saw": no such file or folder`)
@@ -207,18 +210,25 @@ test "no drawing is replaced, whatever was made of it" (drawing: Layout, line_en
       for heading in ["", "\u{feff}", "# A note{line_end.text}\t"] {
         write_file("drawing", heading + kept)
         expect run_command("write - -o drawing", input: two_sides_text)
-          == refused(2, "--out would replace a layout")
+          == refused(2, not_a_saw_file)
         expect read_file("drawing") == heading + kept
       }
     }
   })
 }
 
-test "an earlier saw file is replaced, even if it was cut short" (seed: u64, size: Size)
-    with scenarios {
+test "an earlier saw file is replaced, unless it was cut short in its first line" (
+  seed: u64,
+  size: Size,
+) with scenarios {
   earlier = program.make(nested_layout(seed)).file.replace("Part", "part")
   with_tool(() => {
     for contents in [earlier[..], earlier.first_bytes(size)] {
+      if 0 < contents.size < "PANELSAW 1".size {
+        expect_kept(contents)
+        continue
+      }
+
       write_file("a.saw", contents)
       expect run_command("write - -o a.saw", input: two_sides_text).exit_code == 0
       expect read_file("a.saw") == two_sides_file
@@ -248,7 +258,6 @@ test "a piped layout may have spare zeros, but no exponent" with scenarios {
   })
 }
 
-const not_a_saw_file = "--out would replace a file that isn't a saw file"
 const cut_list = "label,length,width\nShelf,600,300\n"
 const shelf = "sheet 2440 1220 x\nblade 3.2\ntrim 10\npart 10 10 600 300 x Shelf\n"
 
@@ -300,5 +309,55 @@ test "an empty file is replaced, and so is a saw file with any damage" (rest: Li
       expect run_command("write - -o a.saw", input: two_sides_text).exit_code == 0
       expect read_file("a.saw") == two_sides_file
     }
+  })
+}
+
+test "a saw file that was cut short gives way to one that reads back" with scenarios {
+  with_tool(() => {
+    write_file("a.txt", "sheet 1000 300 x\nblade 3\ntrim 0\npart 0 0 600 300 x Shelf\n")
+    write_file("a.saw", "PANELSAW 1\r\nSHEET 0244")
+    expected = """
+      Sheet 1000 x 300, grain x, blade 3, trim 0
+
+      Cut  Kind      Piece       At    Sawdust
+      1    crosscut  1000 x 300  0, 0  x 600 to 603
+
+      Part   Size       At    Grain
+      Shelf  600 x 300  0, 0  x
+
+      Offcut     At
+      397 x 300  603, 0
+
+      Parts    180,000.00 mm²
+      Offcuts  119,100.00 mm²
+      Sawdust      900.00 mm²
+      Sheet    300,000.00 mm²
+
+      """
+    outcome = run_command("write a.txt --out a.saw")
+    expect (outcome.exit_code, outcome.stdout) == (0, "")
+    expect run_command("read a.saw") == CommandResult { stdout: expected }
+  })
+}
+
+test "a wrong --out is reported after a mistake in the text, and before obstacles" with scenarios {
+  with_tool(() => {
+    write_file("cuts.csv", cut_list)
+    expect run_command("write - --out cuts.csv", input: shelf.replace("600", "1.200"))
+      == refused(2, "-:4: {bad_measurement}")
+    expect run_command("write - --out cuts.csv", input: shelf.replace("x Shelf", "y Shelf"))
+      == refused(2, not_a_saw_file)
+    expect read_file("cuts.csv") == cut_list
+  })
+}
+
+test "a file that can't be read is kept, even if it could be written" with scenarios {
+  contents = each(cut_list, two_sides_file, "")
+  with_tool(() => {
+    write_file("mine", contents)
+    file_details.chmod("mine", 0o200)
+    expect run_command("write - -o mine", input: shelf)
+      == refused(3, `couldn't write the output: "mine": access is denied`)
+    expect read_file("mine") == contents
   })
 }

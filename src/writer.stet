@@ -4,6 +4,8 @@ import ./geometry { Axis, Length }
 import ./layout { Sheet }
 import ./planner { Record }
 
+pub const first_line = "PANELSAW 1"
+
 fn digits(measurement: Length) -> Text { measurement.zero_pad(6) }
 
 table sheet_grain(grain: Axis?) -> Str {
@@ -28,7 +30,7 @@ fn record_line(record: Record) -> Text {
 }
 
 pub fn write(sheet: Sheet, records: [Record]) -> Text {
-  var file = "PANELSAW 1\r\n"
+  var file = "{first_line}\r\n"
   file.add("SHEET {digits(sheet.length)} {digits(sheet.width)} {sheet_grain(sheet.grain)}\r\n")
   file.add("BLADE {digits(sheet.blade)}\r\n")
   file.add("TRIM {digits(sheet.trim)}\r\n")

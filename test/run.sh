@@ -36,7 +36,7 @@ cmp saved.saw sides.saw
 
 cp sides.txt drawing.txt
 expect_exit 2 "$PROGRAM" write - --out drawing.txt < drawing.txt
-expect_text err '--out would replace a layout'
+expect_text err "--out would replace a file that isn't a saw file"
 cmp drawing.txt sides.txt
 cat drawing.txt | expect_exit 2 "$PROGRAM" write - --out drawing.txt
 expect_exit 2 "$PROGRAM" write - --out drawing.txt < sides.txt
@@ -45,8 +45,24 @@ expect_exit 2 "$PROGRAM" write sides.txt --out link
 cmp drawing.txt sides.txt
 
 echo 'Some other file' > other
-expect_exit 0 "$PROGRAM" write - --out other < sides.txt
+expect_exit 2 "$PROGRAM" write - --out other < sides.txt
+test ! -s out
+ln -s other other_link
+expect_exit 2 "$PROGRAM" write sides.txt --out other_link
+expect_exit 2 sh -c '"$PROGRAM" write sides.txt --out /dev/stdout 1<> other'
+echo 'Some other file' | cmp - other
+
+: > other
+expect_exit 0 "$PROGRAM" write sides.txt --out other_link
+test -L other_link
 cmp other sides.saw
+
+mkfifo pipe
+timeout 60 cat pipe > piped &
+expect_exit 0 timeout 60 "$PROGRAM" write sides.txt --out pipe
+wait
+cmp piped sides.saw
+expect_exit 0 "$PROGRAM" write sides.txt --out /dev/null
 expect_exit 0 "$PROGRAM" write sides.txt --out /dev/stdout
 cmp out sides.saw
 timeout 60 "$PROGRAM" write sides.txt --out /dev/stdout 2> err | cmp - sides.saw
