@@ -32,6 +32,9 @@ takes `-` for standard input. The last example is refused:
 damaged. Any other, also one behind a link, is left as it was, with exit code 2, or 3 if it can't be
 read to find out. New files, devices and pipes are simply written.
 
+**If a layout is refused, an earlier `--out` file still holds the earlier program.** Check that
+`write` succeeded before you take the file to the saw.
+
 The exit code is 1 if the layout can't be cut, 2 for a bad input or option, 3 if the output couldn't
 be written, and 4 if a check found a fault in this program.
 
@@ -56,6 +59,9 @@ is refused.
 Measurements are millimetres, from 0 to 99999.9 in steps of 0.1. Write one or more of the digits 0
 to 9 and then, if you like, a point and one or two digits, as in `600`, `0600`, `3.2` or `600.00`.
 Anything else is refused, such as `1.200`, `600.000`, `3.25`, `1e3`, `+3`, `-0`, `.5` or `300.`.
+
+A label is all the rest of its line, including a `#` and whatever follows it. **If you join files,
+each must end with a line break,** or the next file's first line can become part of a label.
 
 ## How sure it is
 **Checked on every run.** It's proved that `write` hands over no file unless the old reader's
@@ -97,7 +103,8 @@ These are proved too:
 - That `--out` saves the checked file whole or not at all, and how it treats links, devices and
   pipes. Without `--out`, it's proved that a successful run prints just the checked file.
 
-Nothing has been tried on a real saw. NOTES.md has the open questions.
+Nothing has been tried on a real saw, and there was no real saw file to compare with. Before a saw
+runs these files, compare FORMAT.md with one of the shop's own.
 
 ## The code
 FORMAT.md describes the saw file, and legacy/ has the old C code. In src/, `layout_file` reads a
