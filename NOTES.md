@@ -4,6 +4,9 @@
 - **No real saw file or old source came with the spec.** The file format, the old C writer and the
   old C reader were all written for this project. Before a real saw runs these files, compare
   FORMAT.md with one of the shop's own.
+- **Is `--out /dev/stdout` a device, if standard output is redirected to a regular file?** It's taken
+  to be a link to that file, as is /dev/stderr, since writing there can overwrite it. So it's refused
+  even with `>> log`, if the log holds other text. To append, leave `--out` off.
 
 ## Rules that must always hold
 1. Every part comes off the saw exactly as I drew it: its size, its place and its grain direction.
@@ -34,5 +37,3 @@
   it was.
 - A file that `--out` may not replace is reported after a mistake in the layout's text, and before
   any obstacles.
-- If standard output is redirected to a regular file, `--out /dev/stdout` counts as a link to that
-  file, and likewise for standard error. To append to a file of other text, leave `--out` off.
