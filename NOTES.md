@@ -4,9 +4,6 @@
 - **No real saw file or old source came with the spec.** The file format, the old C writer and the
   old C reader were all written for this project. Before a real saw runs these files, compare
   FORMAT.md with one of the shop's own.
-- **Is `--out /dev/stdout` a device, if standard output is redirected to a regular file?** It's taken
-  to be a link to that file, as is /dev/stderr, since writing there can overwrite it. So it's refused
-  even with `>> log`, if the log holds other text. To append, leave `--out` off.
 
 ## Rules that must always hold
 1. Every part comes off the saw exactly as I drew it: its size, its place and its grain direction.
@@ -18,6 +15,9 @@
 7. I never get a file that the old reader hasn't read back correctly.
 8. A measurement is read as the size that I wrote, or the layout is refused.
 9. `--out` never destroys anything but an earlier saw file.
+10. I get every piece on my list exactly as many times as I asked, at its size, with its grain along
+    the side that I gave.
+11. Every arranged sheet can be cut.
 
 ## Other rules that a user would notice
 - A measurement that's finer than 0.1 mm is refused, and never rounded. Enter a 3.175 blade as 3.2.
@@ -37,3 +37,20 @@
   it was.
 - A file that `--out` may not replace is reported after a mistake in the layout's text, and before
   any obstacles.
+- `--out /dev/stdout` that leads to a regular file counts as that file, as does /dev/stderr. So it's
+  refused even with `>> log`, if the log holds other text.
+- `arrange` may lay a piece as listed or turned, if that way fits inside the trim and its grain
+  doesn't cross the sheet's. Its first way is the allowed one that's longer along x, or as listed in
+  a tie.
+- Pieces are taken by their first ways: widest along y, then longest, then in the list's order.
+- Each goes in the smallest space by area, on any sheet so far, that holds it in an allowed way. Ties
+  go to the earlier sheet, then lower y, then lower x. If there's none, a sheet is begun, whose one
+  space is everything inside the trim.
+- A piece sits at its space's lowest corner, in its first way if that fits. It leaves up to two
+  spaces, each a blade away: one beyond it along x, as wide as the piece, and one beyond it along y,
+  as long as the old space.
+- A list of more than 10,000 pieces is a mistake at the line that takes it over.
+- `arrange` reports mistakes first, then pieces that don't fit, then each `--out` name in turn, and
+  then a file left from a longer job. A refusal prints no layouts and changes no file.
+- Anything at the next name in the series counts as left from a longer job, even an empty file, a
+  folder or a broken link. For a list with no pieces, that name is STEM-1.saw.
