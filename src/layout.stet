@@ -1,4 +1,4 @@
-// What a cabinetmaker draws: one sheet, and the parts to cut from it.
+// What a cabinetmaker asks for: parts that are drawn on one sheet, or a list of pieces to arrange.
 import ./geometry { Axis, Extent, Length, Rect, Span }
 
 pub data Sheet {
@@ -14,6 +14,16 @@ pub type Label = Text where not it.is_empty() and not it.has_controls()
 
 pub data Part { label: Label, rect: Rect, grain: Axis? }
 pub data Layout { sheet: Sheet, parts: List<Part> }
+
+pub const max_pieces = 10_000  // In one cut list.
+
+pub type Count = Int where 1 <= it <= max_pieces
+
+// A part that has no place yet. Its length is along x.
+pub data Piece { label: Label, length: Extent, width: Extent, grain: Axis? }
+
+pub data Need { count: Count, piece: Piece }
+pub data CutList { sheet: Sheet, needs: List<Need> }
 
 pub fn Sheet.whole(self) -> Rect {
   Rect { x: Span { start: 0, size: @length }, y: Span { start: 0, size: @width } }

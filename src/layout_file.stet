@@ -1,23 +1,27 @@
-// Reads a drawn layout from text. README.md describes the format.
+// Reads a drawn layout or a cut list from text. README.md describes the formats.
 import ./geometry { Axis, Extent, Length, Rect, Span, max_length }
-import ./layout { Label, Layout, Part, Sheet }
+import ./layout { Count, CutList, Label, Layout, Need, Part, Piece, Sheet, max_pieces }
 
-pub table Mistake | message: Str {
-  unknown_line    | "expected sheet, blade, trim or part"
-  bad_line_end    | "a line has to end with LF or CR LF"
-  bad_sheet       | "expected: sheet LENGTH WIDTH GRAIN"
-  bad_blade       | "expected: blade WIDTH"
-  bad_trim        | "expected: trim WIDTH"
-  bad_part        | "expected: part X Y LENGTH WIDTH GRAIN LABEL"
-  bad_measurement | "a measurement is written like 1200 or 3.2, from 0 to 99999.9 mm, in steps of 0.1"
-  zero_size       | "a size can't be 0"
-  bad_grain       | "a grain is x, y or none"
-  bad_label       | "a label can't have a tab or another control character"
-  repeated        | "this was already given"
-  no_sheet        | "there's no sheet line"
-  no_blade        | "there's no blade line"
-  no_trim         | "there's no trim line"
-  all_trim        | "the trim leaves nothing of the sheet"
+pub table Mistake   | message: Str {
+  unknown_line      | "expected sheet, blade, trim or part"
+  unknown_list_line | "expected sheet, blade, trim or need"
+  bad_line_end      | "a line has to end with LF or CR LF"
+  bad_sheet         | "expected: sheet LENGTH WIDTH GRAIN"
+  bad_blade         | "expected: blade WIDTH"
+  bad_trim          | "expected: trim WIDTH"
+  bad_part          | "expected: part X Y LENGTH WIDTH GRAIN LABEL"
+  bad_need          | "expected: need COUNT LENGTH WIDTH GRAIN LABEL"
+  bad_count         | "a count is digits alone, and at least 1"
+  too_many_pieces   | "a list has at most 10,000 pieces"
+  bad_measurement   | "a measurement is written like 1200 or 3.2, from 0 to 99999.9 mm, in steps of 0.1"
+  zero_size         | "a size can't be 0"
+  bad_grain         | "a grain is x, y or none"
+  bad_label         | "a label can't have a tab or another control character"
+  repeated          | "this was already given"
+  no_sheet          | "there's no sheet line"
+  no_blade          | "there's no blade line"
+  no_trim           | "there's no trim line"
+  all_trim          | "the trim leaves nothing of the sheet"
 }
 
 // There's no line number if the mistake is in the layout as a whole.
@@ -25,12 +29,17 @@ pub data BadLayout { line_number: Int? = none, mistake: Mistake }
 
 data Board { length: Extent, width: Extent, grain: Axis? }
 
+type Kind = layout | cut_list
+
 // What the lines have given so far.
 type Draft {
+  kind: Kind,
   board: Board? = none,
   blade: Extent? = none,
   trim: Length? = none,
   parts: List<Part> = [],
+  needs: List<Need> = [],
+  piece_count: Int = 0,
 }
 
 spec fn is_digits(text: [u8]) -> Bool {
@@ -88,6 +97,25 @@ fn parse_part(line: Str, words: [Str]) -> Part {
   }
 }
 
+fn parse_count(word: Str) -> Count {
+  if not word.bytes.all(byte => byte.is_digit()) { fail Mistake.bad_count }
+  number = word.parse_digits_max(10, max_pieces) else fail Mistake.too_many_pieces
+  Count.of(number) else fail Mistake.bad_count
+}
+
+fn parse_need(line: Str, words: [Str]) -> Need {
+  [_, count, length, width, grain, _, ..] = words else fail Mistake.bad_need
+  Need {
+    count: parse_count(count),
+    piece: Piece {
+      length: parse_extent(length),
+      width: parse_extent(width),
+      grain: parse_grain(grain),
+      label: Label.of(after_words(line, words[..5])) else fail Mistake.bad_label,
+    },
+  }
+}
+
 // Some editors end a line at these. What follows one would be lost in a comment or a label.
 const other_line_ends: List<Text> = ["\r", "\u{b}", "\u{c}", "\u{85}", "\u{2028}", "\u{2029}"]
 
@@ -118,8 +146,14 @@ fn Draft.add_line(edit self, line: Str) {
       if @trim is not none { fail Mistake.repeated }
       @trim = parse_length(width)
     }
-    "part" => @parts.push(parse_part(line, words))
-    else => fail Mistake.unknown_line
+    "part" if @kind is :layout => @parts.push(parse_part(line, words))
+    "need" if @kind is :cut_list => {
+      need = parse_need(line, words)
+      @piece_count += need.count
+      if @piece_count > max_pieces { fail Mistake.too_many_pieces }
+      @needs.push(need)
+    }
+    else => fail if @kind is :layout { Mistake.unknown_line } else { Mistake.unknown_list_line }
   }
 }
 
@@ -134,12 +168,22 @@ fn Draft.sheet(self) -> Sheet {
 
 const byte_order_mark = "\u{feff}"
 
-pub fn parse(text: Str) -> Layout {
-  var draft = Draft {}
+fn parse_as(kind: Kind, text: Str) -> (Sheet, Draft) {
+  var draft = Draft { kind }
   for index, line in text.trim_prefix(byte_order_mark).lines() {
     draft.add_line(line) catch mistake { fail BadLayout { line_number: index + 1, mistake } }
   }
 
   sheet = draft.sheet() catch mistake { fail BadLayout { mistake } }
+  (sheet, draft)
+}
+
+pub fn parse(text: Str) -> Layout {
+  (sheet, draft) = parse_as(:layout, text)
   Layout { sheet, parts: take draft.parts }
+}
+
+pub fn parse_list(text: Str) -> CutList {
+  (sheet, draft) = parse_as(:cut_list, text)
+  CutList { sheet, needs: take draft.needs }
 }

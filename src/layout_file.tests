@@ -1,4 +1,6 @@
-import ./samples { LineEnd, early_characters, layout_text, part, rect, two_sides, two_sides_text }
+import ./samples {
+  LineEnd, early_characters, layout_text, list_text, need, part, rect, two_sides, two_sides_text,
+}
 
 const heading = "sheet 100 80 none\nblade 3\ntrim 0\n"
 
@@ -50,6 +52,7 @@ fn mistake_in(line: Str) -> Mistake? {
 test mistake_in {
   "part 0 0 99999.9 0.1 x a"            => none
   "panel 0 0 1 1 x a"                   => :unknown_line
+  "need 1 1 1 x a"                      => :unknown_line
   "sheet 100 80"                        => :bad_sheet
   "blade 3 mm"                          => :bad_blade
   "trim"                                => :bad_trim
@@ -170,5 +173,58 @@ test "on every line, any other way to write a number is refused" (size: AnyMeasu
         mistake: :bad_measurement,
       }
     }
+  }
+}
+
+test "a cut list is written like a layout" {
+  text =
+    "\u{feff}\tneed 02  720.00\t56.5 y  Tür  # oak \r\n\r\n # note\r\n{heading}need 1 1 1 none 1"
+  expect parse_list(text).needs
+    == [need(2, 7200, 565, :y, "Tür  # oak"), need(1, 10, 10, none, "1")]
+  expect parse_list(heading) == CutList { sheet: parse(heading).sheet, needs: [] }
+}
+
+test "every need is read as it was written" (sheet: Sheet, wanted: Need) {
+  list = CutList {
+    sheet,
+    needs: [Need { ..wanted, piece: Piece { ..wanted.piece, label: "1 x" } }],
+  }
+
+  expect parse_list(list_text(list)) == list
+}
+
+fn list_mistake_in(line: Str) -> Mistake? {
+  _ = parse_list("{line}\n{heading}") catch e { return e.mistake }
+  none
+}
+
+test list_mistake_in {
+  "need 10000 99999.9 0.1 x a"          => none
+  "need 0000000000000000000001 1 1 x a" => none
+  "part 0 0 1 1 x a"                    => :unknown_list_line
+  "need 1 1 1 x"                        => :bad_need
+  "need 0 1 1 x a"                      => :bad_count
+  "need +1 1 1 x a"                     => :bad_count
+  "need -1 1 1 x a"                     => :bad_count
+  "need 1.0 1 1 x a"                    => :bad_count
+  "need 1,000 1 1 x a"                  => :bad_count
+  "need 1e1 1 1 x a"                    => :bad_count
+  "need 10001 1 1 x a"                  => :too_many_pieces
+  "need 18446744073709551617 1 1 x a"   => :too_many_pieces
+  "need 1 1.200 1 x a"                  => :bad_measurement
+  "need 1 1 1.200 x a"                  => :bad_measurement
+  "need 1 1 0 x a"                      => :zero_size
+  "need 1 1 1 Left side"                => :bad_grain
+  "need 1 1 1 x a\tb"                   => :bad_label
+  "need 1 1 1 x a\rneed 1 1 1 x b"      => :bad_line_end
+  "trim 0"                              => :repeated
+}
+
+test "a list is refused at the line that takes it over 10,000 pieces" {
+  full = "{heading}need 9999 1 1 x a\nneed 1 1 1 x b\n"
+  expect parse_list(full).needs.size == 2
+  expect parse_list("{full}need 1 1 1 x c\nneed") fails BadLayout {
+    line_number: some(6),
+    mistake: :too_many_pieces,
   }
 }

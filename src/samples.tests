@@ -3,7 +3,7 @@
 import crc
 import random
 import ./geometry { Axis, Extent, Length, Rect, Span }
-import ./layout { Label, Layout, Part, Sheet }
+import ./layout { Count, CutList, Label, Layout, Need, Part, Piece, Sheet }
 import ./legacy { Cut, Step }
 
 pub fn rect(x: Length, y: Length, length: Extent, width: Extent) -> Rect {
@@ -12,6 +12,10 @@ pub fn rect(x: Length, y: Length, length: Extent, width: Extent) -> Rect {
 
 pub fn part(take label: Label, place: Rect, grain: Axis? = none) -> Part {
   Part { label, rect: place, grain }
+}
+
+pub fn need(count: Count, length: Extent, width: Extent, grain: Axis?, take label: Label) -> Need {
+  Need { count, piece: Piece { label, length, width, grain } }
 }
 
 pub fn rip(kerf: Rect) -> Step { :cut(Cut { along: :x, kerf }) }
@@ -77,6 +81,18 @@ pub fn layout_text(layout: Layout) -> Text {
     Rect { x, y } = drawn.rect
     place = millimetres([x.start, y.start, x.size, y.size])
     text.add("part {place} {drawn.grain?.name else "none"} {drawn.label}\n")
+  }
+
+  text
+}
+
+// A cut list as its user would write it.
+pub fn list_text(list: CutList) -> Text {
+  var text = layout_text(Layout { sheet: list.sheet, parts: [] })
+  for listed in list.needs {
+    Piece { label, length, width, grain } = listed.piece
+    size = millimetres([length, width])
+    text.add("need {listed.count} {size} {grain?.name else "none"} {label}\n")
   }
 
   text
