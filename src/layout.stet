@@ -36,3 +36,7 @@ pub fn Sheet.usable(self) -> Rect {
     y: Span { start: @trim, size: @width - 2 * @trim },
   }
 }
+
+pub fn in_place_order(parts: [Part]) -> List<Part> {
+  parts.sorted_by(part => (part.rect.y.start, part.rect.x.start))
+}

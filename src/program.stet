@@ -1,7 +1,7 @@
 // Makes a layout's saw program, and checks both writers through the old reader.
 import ./cutting { Cutting }
 import ./geometry { are_apart }
-import ./layout { Layout, Part }
+import ./layout { Layout, in_place_order }
 import ./legacy { Legacy }
 import ./obstacles { is_cuttable }
 import ./planner
@@ -27,10 +27,6 @@ pub spec fn is_as_drawn(cutting: Cutting, layout: Layout) -> Bool {
   cutting.sheet == layout.sheet
     and cutting.loose.is_empty()
     and is_permutation(cutting.parts, layout.parts)
-}
-
-fn in_place_order(parts: [Part]) -> List<Part> {
-  parts.sorted_by(part => (part.rect.y.start, part.rect.x.start))
 }
 
 fn read_back(file: Str, layout: Layout, author: Writer) -> Cutting {
