@@ -37,6 +37,9 @@ pub fn Sheet.usable(self) -> Rect {
   }
 }
 
+// Whether the sheet's grain runs across this one.
+pub fn Sheet.crosses(self, grain: Axis?) -> Bool { @grain is some(own) and grain == own.other() }
+
 pub fn in_place_order(parts: [Part]) -> List<Part> {
   parts.sorted_by(part => (part.rect.y.start, part.rect.x.start))
 }

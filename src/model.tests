@@ -1,6 +1,7 @@
-// A slow model of which layouts can be cut. It shares no code with the program.
-import ./geometry { Rect }
-import ./layout { Part, Sheet }
+// A slow model of which layouts can be cut, and of how a list is arranged. It shares no code with
+// the program.
+import ./geometry { Rect, Span }
+import ./layout { CutList, Layout, Part, Piece, Sheet }
 
 pub fn is_in_bounds(part: Part, sheet: Sheet) -> Bool {
   Rect { x, y } = part.rect
@@ -30,4 +31,70 @@ pub fn can_be_cut(rects: [Rect], blade: Int) -> Bool {
   }
 
   false
+}
+
+fn part_at(way: Piece, x: Int, y: Int) -> Part {
+  rect = Rect { x: Span { start: x, size: way.length }, y: Span { start: y, size: way.width } }
+  Part { label: way.label, rect, grain: way.grain }
+}
+
+// A piece's allowed ways, beginning with its first.
+pub fn ways_of(piece: Piece, sheet: Sheet) -> List<Piece> {
+  var turned = Piece { ..piece, length: piece.width, width: piece.length }
+  if piece.grain == :x { turned.grain = :y }
+  if piece.grain == :y { turned.grain = :x }
+
+  allowed = [piece, turned].filter(way => {
+    part = part_at(way, sheet.trim, sheet.trim)
+    is_in_bounds(part, sheet) and suits_the_grain(part, sheet)
+  })
+
+  allowed.sorted_by(way => -way.length)
+}
+
+// A side may be 0 or less, and then the space holds nothing.
+data Space { sheet: Int, x: Int, y: Int, length: Int, width: Int }
+
+fn Space.holds(self, way: Piece) -> Bool { way.length <= @length and way.width <= @width }
+
+pub fn arranged(list: CutList) -> List<Layout> {
+  Sheet { length, width, blade, trim, .. } = list.sheet
+  pieces = list.needs.flat_map(need => List.filled(need.count, ways_of(need.piece, list.sheet)))
+  var layouts = List<Layout>(), spaces = List<Space>()
+  for ways in pieces.sorted_by(each => -each[0].length).sorted_by(each => -each[0].width) {
+    var roomy = spaces.filter(space => ways.any(way => space.holds(way)))
+    roomy.sort_by(space => (space.length * space.width, space.sheet, space.y, space.x))
+    if roomy.is_empty() {
+      roomy.push(Space {
+        sheet: layouts.size,
+        x: trim,
+        y: trim,
+        length: length - 2 * trim,
+        width: width - 2 * trim,
+      })
+
+      layouts.push(Layout { sheet: list.sheet, parts: [] })
+    }
+
+    chosen = roomy[0]
+    lying = ways.filter(way => chosen.holds(way))[0]
+    layouts[chosen.sheet].parts.push(part_at(lying, chosen.x, chosen.y))
+
+    (past_x, past_y) = (lying.length + blade, lying.width + blade)
+    spaces.retain(space => space != chosen)
+    spaces.push(Space {
+      ..chosen,
+      x: chosen.x + past_x,
+      length: chosen.length - past_x,
+      width: lying.width,
+    })
+
+    spaces.push(Space { ..chosen, y: chosen.y + past_y, width: chosen.width - past_y })
+  }
+
+  for edit layout in layouts {
+    layout.parts.sort_by(part => (part.rect.y.start, part.rect.x.start))
+  }
+
+  layouts
 }

@@ -115,9 +115,7 @@ pub fn find(layout: Layout) -> List<Obstacle> {
     invariant every done in layout.parts[..index] { is_named_if_unsuited(done, sheet, obstacles) }
 
     if not sheet.usable().contains(part.rect) { obstacles.push(:outside(part)) }
-    if sheet.grain is some(grain) and part.grain == grain.other() {
-      obstacles.push(:against_grain(part))
-    }
+    if sheet.crosses(part.grain) { obstacles.push(:against_grain(part)) }
   }
 
   for knot in find_knots(layout.parts, sheet.blade) {

@@ -5,6 +5,7 @@ import random
 import ./geometry { Axis, Extent, Length, Rect, Span }
 import ./layout { Count, CutList, Label, Layout, Need, Part, Piece, Sheet }
 import ./legacy { Cut, Step }
+import ./model
 
 pub fn rect(x: Length, y: Length, length: Extent, width: Extent) -> Rect {
   Rect { x: Span { start: x, size: length }, y: Span { start: y, size: width } }
@@ -253,4 +254,31 @@ pub fn misdrawn_layout(seed: u64, sheet: Sheet) -> Layout {
   }
 
   layout
+}
+
+// On so small a sheet, pieces often fit exactly, and spaces often have the same area.
+fn tiny_sheet(edit rng: random.Rng) -> Sheet {
+  Sheet {
+    length: 5 + rng.below(20),
+    width: 5 + rng.below(20),
+    grain: random_grain(edit rng),
+    blade: 1 + rng.below(2),
+    trim: rng.below(3),
+  }
+}
+
+// A list whose pieces all fit, though some only if they're turned.
+pub fn random_list(seed: u64, chosen_sheet: Sheet? = none) -> CutList {
+  var rng = random.new(seed), needs = List<Need>()
+  sheet = chosen_sheet else tiny_sheet(edit rng)
+  room = max(sheet.length, sheet.width) - 2 * sheet.trim
+  for index in 0..rng.below(30) {
+    longest = room.ceil_div(1 + rng.below(5))
+    length = 1 + rng.below(longest)
+    width = 1 + rng.below(longest)
+    listed = need(1 + rng.below(4), length, width, random_grain(edit rng), "Piece {index % 7}")
+    if not model.ways_of(listed.piece, sheet).is_empty() { needs.push(listed) }
+  }
+
+  CutList { sheet, needs }
 }

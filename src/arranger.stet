@@ -1,0 +1,93 @@
+// Decides where each piece of a cut list goes. NOTES.md has the rules.
+import ./geometry { Rect }
+import ./layout { Count, CutList, Layout, Need, Piece, Sheet }
+import ./packing { Packing }
+
+// The lines whose pieces have no allowed way.
+pub data Misfits { needs: List<Need> }
+
+// The ways in which a piece is allowed to lie.
+data Ways { first: Piece, second: Piece? }
+
+data Batch { count: Count, ways: Ways }
+
+// One space of one sheet, by their indexes.
+data Spot { sheet: Int, space: Int }
+
+fn turned(piece: Piece) -> Piece {
+  grain = piece.grain.map(axis => axis.other())
+  Piece { label: piece.label, length: piece.width, width: piece.length, grain }
+}
+
+fn fits(way: Piece, space: Rect) -> Bool {
+  way.length <= space.x.size and way.width <= space.y.size
+}
+
+fn is_allowed(way: Piece, sheet: Sheet) -> Bool {
+  fits(way, sheet.usable()) and not sheet.crosses(way.grain)
+}
+
+fn allowed_ways(piece: Piece, sheet: Sheet) -> Ways? {
+  var longer = piece, shorter = turned(piece)
+  if piece.length < piece.width { swap(edit longer, edit shorter) }
+
+  second = if is_allowed(shorter, sheet) { some(shorter) } else { none }
+  if is_allowed(longer, sheet) { return Ways { first: longer, second } }
+  Ways { first: try second, second: none }
+}
+
+fn Ways.fit(self, space: Rect) -> Bool {
+  fits(@first, space) or (@second is some(second) and fits(second, space))
+}
+
+fn Ways.way_in(self, space: Rect) -> Piece {
+  if @second is some(second) and not fits(@first, space) { second } else { @first }
+}
+
+fn in_placing_order(list: CutList) -> List<Batch> {
+  var batches = List<Batch>(), misfits = List<Need>()
+  for need in list.needs {
+    if allowed_ways(need.piece, list.sheet) is some(ways) {
+      batches.push(Batch { count: need.count, ways })
+    } else {
+      misfits.push(need)
+    }
+  }
+
+  if not misfits.is_empty() { fail Misfits { needs: misfits } }
+  batches.sorted_by(batch => (-batch.ways.first.width, -batch.ways.first.length))
+}
+
+fn smallest_space(packings: [Packing], ways: Ways) -> Spot? {
+  var best: Spot? = none, best_rank = (0, 0, 0, 0)
+  for sheet_index, packing in packings {
+    for space_index, space in packing.spaces {
+      if not ways.fit(space) { continue }
+
+      rank = (space.area(), sheet_index, Int(space.y.start), Int(space.x.start))
+      if best is none or rank < best_rank {
+        best = Spot { sheet: sheet_index, space: space_index }
+        best_rank = rank
+      }
+    }
+  }
+
+  best
+}
+
+fn add_piece(edit packings: List<Packing>, ways: Ways, sheet: Sheet) {
+  spot = smallest_space(packings, ways) else Spot { sheet: packings.size, space: 0 }
+  if spot.sheet == packings.size { packings.push(Packing(sheet)) }
+
+  edit packing = packings[spot.sheet]
+  packing.place(ways.way_in(packing.spaces[spot.space]), spot.space)
+}
+
+pub fn arrange(list: CutList) -> List<Layout> {
+  var packings = List<Packing>()
+  for batch in in_placing_order(list) {
+    for _ in 0..batch.count { add_piece(edit packings, batch.ways, list.sheet) }
+  }
+
+  packings.map(packing => packing.layout())
+}
