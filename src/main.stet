@@ -1,10 +1,12 @@
+// panelsaw arrange LIST
 // panelsaw write LAYOUT [--out FILE]
 // panelsaw read FILE
 import cli
 import io
 import system
+import ./arranger
 import ./cutting
-import ./layout { Layout }
+import ./layout { CutList, Layout }
 import ./layout_file
 import ./legacy { Legacy }
 import ./obstacles { is_cuttable }
@@ -17,6 +19,7 @@ import ./writer
 data Options { command: Command }
 
 type Command =
+  | arrange(list: cli.FileOrDash)         // turn a cut list into a layout for each sheet
   | write(layout: cli.FileOrDash, Write)  // turn a drawn layout into a saw file
   | read(file: cli.FileOrDash)            // list a saw file's cuts, parts and offcuts
 
@@ -44,7 +47,7 @@ claim before deliver(file, _) {
 }
 
 claim never uses files except [files.read, deliver]
-claim never uses Stdout except [deliver, list_cuts, cli.read, cli.report]
+claim never uses Stdout except [deliver, list_cuts, print_layouts, cli.read, cli.report]
 
 fn read_input(file: cli.FileOrDash) -> Text {
   bytes = io.reader_or_stdin(file.path()).read_all() catch e {
@@ -62,16 +65,22 @@ fn print(text: Str) {
   io.with_stdout(add => add(text)) catch e { fail lost_output(e) }
 }
 
+fn bad_text(file: cli.FileOrDash, e: layout_file.BadLayout) -> Failure {
+  place = if e.line_number is some(number) { "{file.text()}:{number}" } else { file.text() }
+  Failure { trouble: :bad_input, message: "{place}: {e.mistake.message}" }
+}
+
 fn read_layout(file: cli.FileOrDash) -> Layout {
   // Nothing is changed between the drawing's text and the layout that's checked.
   claim if succeeds {
     any read_input(_) returned text { layout_file.parse(text) returns drawn and drawn == result }
   }
 
-  layout_file.parse(read_input(file)) catch layout_file.BadLayout(e) {
-    place = if e.line_number is some(number) { "{file.text()}:{number}" } else { file.text() }
-    fail Failure { trouble: :bad_input, message: "{place}: {e.mistake.message}" }
-  }
+  layout_file.parse(read_input(file)) catch layout_file.BadLayout(e) { fail bad_text(file, e) }
+}
+
+fn read_list(file: cli.FileOrDash) -> CutList {
+  layout_file.parse_list(read_input(file)) catch layout_file.BadLayout(e) { fail bad_text(file, e) }
 }
 
 fn make_program(layout: Layout) -> Program {
@@ -173,6 +182,20 @@ fn write_program(input: cli.FileOrDash, out: cli.File?) {
   io.print_error(report.summary(made))
 }
 
+fn make_layouts(list: CutList) -> List<Layout> {
+  arranger.arrange(list) catch misfits {
+    io.print_error(report.misfit_list(misfits.needs))
+    fail Failure { trouble: :obstructed, message: "this list can't be arranged" }
+  }
+}
+
+fn print_layouts(layouts: [Layout]) {
+  print(report.arrangement(layouts))
+  io.print_error(report.arrangement_summary(layouts))
+}
+
+fn arrange_list(input: cli.FileOrDash) { print_layouts(make_layouts(read_list(input))) }
+
 fn list_cuts(file: cli.FileOrDash) {
   claim never fails Failure { trouble: :obstructed, .. }
 
@@ -196,6 +219,7 @@ fn run(command: Command) {
   }
 
   match command {
+    :arrange(list) => arrange_list(list)
     :write(layout, options) => write_program(layout, options.out)
     :read(file) => list_cuts(file)
   }

@@ -2,7 +2,7 @@
 import unicode
 import ./cutting { Cutting, Pass }
 import ./geometry { Axis, Rect }
-import ./layout { Part, Sheet }
+import ./layout { Layout, Need, Part, Piece, Sheet }
 import ./obstacles { Obstacle }
 import ./program { FailedCheck, Program, Writer }
 
@@ -121,6 +121,40 @@ fn obstacle_text(obstacle: Obstacle, sheet: Sheet) -> Text {
 pub fn obstacle_list(found: [Obstacle], sheet: Sheet) -> Text {
   found.map(obstacle => obstacle_text(obstacle, sheet)).join("")
 }
+
+// As `layout_file` reads it.
+fn layout_text(layout: Layout) -> Text {
+  sheet = layout.sheet
+  var text = "sheet {mm(sheet.length)} {mm(sheet.width)} {grain_name(sheet.grain)}\n"
+  text.add("blade {mm(sheet.blade)}\ntrim {mm(sheet.trim)}\n")
+  for part in layout.parts {
+    Rect { x, y } = part.rect
+    place = "{mm(x.start)} {mm(y.start)} {mm(x.size)} {mm(y.size)}"
+    text.add("part {place} {grain_name(part.grain)} {part.label}\n")
+  }
+
+  text
+}
+
+pub fn arrangement(layouts: [Layout]) -> Text {
+  sheets = List.filled_by(layouts.size, index => {
+    "# Sheet {index + 1} of {layouts.size}\n{layout_text(layouts[index])}"
+  })
+
+  sheets.join("\n")
+}
+
+pub fn arrangement_summary(layouts: [Layout]) -> Text {
+  pieces = layouts.sum(layout => layout.parts.size)
+  "{layouts.size.with_noun("sheet", "sheets")}, {pieces.with_noun("piece", "pieces")}."
+}
+
+fn misfit_line(piece: Piece) -> Text {
+  size = "{mm(piece.length)} x {mm(piece.width)}"
+  "{piece.label} doesn't fit: {size}, grain {grain_name(piece.grain)}"
+}
+
+pub fn misfit_list(needs: [Need]) -> Text { needs.map(need => misfit_line(need.piece)).join("\n") }
 
 table file_of(writer: Writer) -> Str {
   :old_writer => "the old writer's file"
