@@ -1,4 +1,4 @@
-// panelsaw arrange LIST
+// panelsaw arrange LIST [--out STEM]
 // panelsaw write LAYOUT [--out FILE]
 // panelsaw read FILE
 import cli
@@ -19,15 +19,20 @@ import ./writer
 data Options { command: Command }
 
 type Command =
-  | arrange(list: cli.FileOrDash)         // turn a cut list into a layout for each sheet
-  | write(layout: cli.FileOrDash, Write)  // turn a drawn layout into a saw file
-  | read(file: cli.FileOrDash)            // list a saw file's cuts, parts and offcuts
+  | arrange(list: cli.FileOrDash, Arrange)  // turn a cut list into a layout for each sheet
+  | write(layout: cli.FileOrDash, Write)    // turn a drawn layout into a saw file
+  | read(file: cli.FileOrDash)              // list a saw file's cuts, parts and offcuts
+
+data Arrange {
+  out: cli.File?,  // also save the saw files, as STEM-1.saw, STEM-2.saw and so on
+}
 
 data Write {
   out: cli.File?,  // save the saw file here, and don't print it
 }
 
 Options is cli.Cli { command as "COMMAND" }
+Arrange is cli.Cli { out as "-o --out STEM" }
 Write is cli.Cli { out as "-o --out FILE" }
 
 table Trouble  | exit_code: u8 {
@@ -105,13 +110,13 @@ fn make_program(layout: Layout) -> Program {
   }
 }
 
-fn deliver(file: Str, out: cli.File?) {
+fn deliver(file: Str, out: Path?) {
   claim never uses files except [io.save_or_print]
   claim never uses Stdout except [io.save_or_print]
   claim if succeeds { io.save_or_print returned _ }
   claim if succeeds and out is none { io.printed() == file.bytes }
 
-  io.save_or_print(out?.path(), add => add(file)) catch e { fail lost_output(e) }
+  io.save_or_print(out, add => add(file)) catch e { fail lost_output(e) }
 }
 
 // Only a regular file is read, since a pipe or a terminal would wait for input.
@@ -128,13 +133,13 @@ spec fn is_expendable(contents: [u8]) -> Bool {
 }
 
 // This goes by what the file holds, because a pipe doesn't say where its layout came from.
-fn refuse_to_replace(out: cli.File?) {
+fn refuse_to_replace(out: Path?) {
   claim never uses files except [files.read]
-  claim if succeeds and out is some(target) { io.stat(target.path()) returned _ }
+  claim if succeeds and out is some(target) { io.stat(target) returned _ }
 
   // It stops at any regular file that's worth keeping, and otherwise only if it couldn't look.
   claim every contents: List<u8> {
-    if out is some(target) and io.holds(target.path().display(), contents) {
+    if out is some(target) and io.holds(target.display(), contents) {
       is_precious = not is_expendable(contents)
         and any io.stat(_) returned stat { stat is some(found) and found.kind is :file }
       if succeeds {
@@ -146,7 +151,7 @@ fn refuse_to_replace(out: cli.File?) {
   }
 
   target = out else return
-  is_allowed = may_replace(target.path()) catch e { fail lost_output(e) }
+  is_allowed = may_replace(target) catch e { fail lost_output(e) }
   if not is_allowed {
     fail Failure {
       trouble: :bad_input,
@@ -162,7 +167,7 @@ fn write_program(input: cli.FileOrDash, out: cli.File?) {
 
   // It reads and writes where it was asked to, and hands the file over once.
   claim before read_layout(source) { source == input }
-  claim before deliver(_, target) { target == out }
+  claim before deliver(_, target) { target == out?.path() }
   claim deliver.calls.size <= 1
 
   // It has no reason of its own to withhold a file.
@@ -176,9 +181,9 @@ fn write_program(input: cli.FileOrDash, out: cli.File?) {
   }
 
   layout = read_layout(input)
-  refuse_to_replace(out)
+  refuse_to_replace(out?.path())
   made = make_program(layout)
-  deliver(made.file, out)
+  deliver(made.file, out?.path())
   io.print_error(report.summary(made))
 }
 
@@ -194,7 +199,45 @@ fn print_layouts(layouts: [Layout]) {
   io.print_error(report.arrangement_summary(layouts))
 }
 
-fn arrange_list(input: cli.FileOrDash) { print_layouts(make_layouts(read_list(input))) }
+// Only a number is added to what the user typed, so a link there is followed, as it is by `write`.
+fn sheet_path(stem: cli.File, number: Int) -> Path { system.any_path("{stem.text()}-{number}.saw") }
+
+// Even an I/O error needs this, since it may only name the far end of a link.
+fn Failure.naming(self, path: Path) -> Failure {
+  Failure { trouble: @trouble, message: "{path.display()}: {@message}" }
+}
+
+fn check_names(stem: cli.File, sheet_count: Size) {
+  for index in 0..sheet_count {
+    path = sheet_path(stem, index + 1)
+    refuse_to_replace(path) catch e { fail e.naming(path) }
+  }
+
+  next = sheet_path(stem, sheet_count + 1)
+  is_left_over = io.exists(next) catch e { fail lost_output(e) }
+  if is_left_over {
+    fail Failure {
+      trouble: :bad_input,
+      message: "{next.display()} is left from a longer job: remove it and any after it",
+    }
+  }
+}
+
+// Every name and every program is checked before the first file is changed.
+fn save_programs(layouts: [Layout], stem: cli.File) {
+  check_names(stem, layouts.size)
+  files = layouts.map(layout => make_program(layout).file)
+  for index, file in files {
+    path = sheet_path(stem, index + 1)
+    deliver(file, path) catch e { fail e.naming(path) }
+  }
+}
+
+fn arrange_list(input: cli.FileOrDash, out: cli.File?) {
+  layouts = make_layouts(read_list(input))
+  if out is some(stem) { save_programs(layouts, stem) }
+  print_layouts(layouts)
+}
 
 fn list_cuts(file: cli.FileOrDash) {
   claim never fails Failure { trouble: :obstructed, .. }
@@ -219,7 +262,7 @@ fn run(command: Command) {
   }
 
   match command {
-    :arrange(list) => arrange_list(list)
+    :arrange(list, options) => arrange_list(list, options.out)
     :write(layout, options) => write_program(layout, options.out)
     :read(file) => list_cuts(file)
   }

@@ -1,8 +1,8 @@
 // These tests run the real main, and the real C code, on a simulated machine.
 import file_details
 import server/scenarios {
-  CommandResult, check_all_or_nothing, read_file, read_file_bytes, run_command, start_command,
-  write_file,
+  CommandResult, check_all_or_nothing, main_host, read_file, read_file_bytes, run_command,
+  start_command, write_file,
 }
 import ./samples {
   LineEnd, layout_text, list_text, nested_layout, random_list, row_layout, small_file, small_sheet,
@@ -505,4 +505,181 @@ test "each sheet that's printed reads back as it was arranged" (seed: u64, sheet
 
 fn sheets_in(printed: Str) -> List<Str> {
   if printed.is_empty() { [] } else { printed.split_text("\n\n").list() }
+}
+
+const one_sheet_list = "sheet 1000 600 x\nblade 3\ntrim 0\nneed 1 600 90 x Rail\n"
+
+const two_sheet_list =
+  one_sheet_list + "need 2 1000 400 x Side\nneed 1 700 150 x Plinth\nneed 1 1000 100 x Strip\n"
+
+const two_sheets = """
+  # Sheet 1 of 2
+  sheet 1000 600 x
+  blade 3
+  trim 0
+  part 0 0 1000 400 x Side
+  part 0 403 700 150 x Plinth
+
+  # Sheet 2 of 2
+  sheet 1000 600 x
+  blade 3
+  trim 0
+  part 0 0 1000 400 x Side
+  part 0 403 1000 100 x Strip
+  part 0 506 600 90 x Rail
+
+  """
+
+fn arrange_job(list: Str) -> CommandResult { run_command("arrange - --out job", input: list) }
+
+test "arrange --out prints the same, and saves a saw file for each sheet" with scenarios {
+  expected = """
+    Sheet 1000 x 600, grain x, blade 3, trim 0
+
+    Cut  Kind      Piece       At      Sawdust
+    1    rip       1000 x 600  0, 0    y 400 to 403
+    2    rip       1000 x 197  0, 403  y 503 to 506
+    3    rip       1000 x 94   0, 506  y 596 to 599
+    4    crosscut  1000 x 90   0, 506  x 600 to 603
+
+    Part   Size        At      Grain
+    Side   1000 x 400  0, 0    x
+    Strip  1000 x 100  0, 403  x
+    Rail   600 x 90    0, 506  x
+
+    Offcut    At
+    397 x 90  603, 506
+    1000 x 1  0, 599
+
+    Parts    554,000.00 mm²
+    Offcuts   36,730.00 mm²
+    Sawdust    9,270.00 mm²
+    Sheet    600,000.00 mm²
+
+    """
+  with_tool(() => {
+    write_file("job-1.saw", "PANELSAW 1\r\nSHEET 02")
+    expect arrange_job(two_sheet_list)
+      == CommandResult { stdout: two_sheets, stderr: "2 sheets, 5 pieces.\n" }
+    expect run_command("read job-2.saw") == CommandResult { stdout: expected }
+  })
+}
+
+fn all_files() -> Map<Text, List<u8>> { main_host().edit_disk(disk => copy disk.files) }
+
+test "each file is what write gives for that sheet's layout" (seed: u64, sheet: layout.Sheet?)
+    with scenarios {
+  var list = random_list(seed, sheet)
+  list.needs.truncate(6)
+  with_tool(() => {
+    outcome = arrange_job(list_text(list))
+    expect outcome == run_command("arrange -", input: list_text(list))
+
+    sheets = sheets_in(outcome.stdout)
+    expect all_files().size == sheets.size
+    for index, text in sheets {
+      expect read_file("job-{index + 1}.saw") == run_command("write -", input: text).stdout
+    }
+  })
+}
+
+fn expect_job_refused(list: Str, exit_code: u8, message: Str) {
+  before = all_files()
+  expect arrange_job(list) == refused(exit_code, message)
+  expect all_files() == before
+}
+
+const left_over = "is left from a longer job: remove it and any after it"
+
+test "nothing is saved while a file is left from a longer job" with scenarios {
+  with_tool(() => {
+    expect arrange_job(plywood).exit_code == 0
+    expect arrange_job(two_sheet_list).exit_code == 0
+    expect_job_refused(one_sheet_list, 2, "job-2.saw {left_over}")
+    expect_job_refused(plywood, 2, "job-1.saw {left_over}")
+  })
+}
+
+test "anything at the next name counts as left over" with scenarios {
+  kind = each("empty file", "folder", "broken link")
+  with_tool(() => {
+    match kind {
+      "empty file" => write_file("job-2.saw", "")
+      "folder" => io.make_folders("job-2.saw")
+      else => file_details.make_symlink("job-1.saw", "job-2.saw")
+    }
+
+    expect_job_refused(one_sheet_list, 2, "job-2.saw {left_over}")
+  })
+}
+
+test "each name in turn has to be one that write would replace" with scenarios {
+  with_tool(() => {
+    write_file("job-3.saw", two_sides_file)
+    write_file("job-2.saw", "label,length,width\n")
+    expect_job_refused(two_sheet_list, 2, "job-2.saw: {not_a_saw_file}")
+
+    write_file("job-1.saw", two_sides_file)
+    file_details.chmod("job-1.saw", 0o200)
+    expect_job_refused(
+      two_sheet_list,
+      3,
+      `job-1.saw: couldn't write the output: "job-1.saw": access is denied`,
+    )
+  })
+}
+
+test "mistakes are reported first, then pieces that don't fit, then names" with scenarios {
+  misfit = "Top doesn't fit: 1200.1 x 600, grain y\npanelsaw: this list can't be arranged\n"
+  with_tool(() => {
+    write_file("job-1.saw", "notes\n")
+    expect_job_refused(
+      "{oversized}need 0 1 1 x a",
+      2,
+      "-:6: a count is digits alone, and at least 1",
+    )
+    expect arrange_job(oversized) == CommandResult { exit_code: 1, stderr: misfit }
+    expect read_file("job-1.saw") == "notes\n"
+  })
+}
+
+test "if a later sheet fails its check, not even the first is saved" with scenarios {
+  first = program.make(layout_file.parse(sheets_in(two_sheets)[0])).file
+  with_tool(() => {
+    Legacy.write_rows.answer_next(first)
+    Legacy.write_rows.answer_next(small_file([]))
+    expect_job_refused(
+      two_sheet_list,
+      4,
+      "internal fault: the old writer's file doesn't read back as drawn",
+    )
+  })
+}
+
+test "if saving fails part way, the file is named and no layouts are printed" with scenarios {
+  with_tool(() => {
+    io.make_folders("folder")
+    file_details.make_symlink("folder", "job-2.saw")
+    expect arrange_job(two_sheet_list)
+      == refused(3, `job-2.saw: couldn't write the output: "folder": it's a folder`)
+  })
+}
+
+test "whatever fails, each of a job's files is the old one or the whole new one" with scenarios {
+  new_files = sheets_in(two_sheets).map(text => program.make(layout_file.parse(text)).file)
+  with_tool(() => {
+    write_file("job-1.saw", two_sides_file)
+    write_file("job-2.saw", two_sides_file)
+    outcome = simulate(() => arrange_job(two_sheet_list))
+    is_printing_lost = outcome.stderr.contains("standard output")
+    if outcome.exit_code == 3 and not is_printing_lost {
+      expect outcome.stdout == "" and outcome.stderr.contains("job-")
+    }
+
+    is_finished = outcome.exit_code == 0 or outcome.stdout != "" or is_printing_lost
+    for index, new_file in new_files {
+      found = read_file("job-{index + 1}.saw")
+      expect found == new_file or (found == two_sides_file and not is_finished)
+    }
+  })
 }

@@ -81,6 +81,28 @@ expect_text err '8 parts, 10 offcuts, 17 cuts. Read back as drawn.'
 expect_exit 1 "$PROGRAM" write "$examples/pinwheel.txt"
 expect_text err 'No edge-to-edge cut can separate these parts'
 
+# A job may be saved in any folder, and its names may be links or pipes.
+printf '%s\n' 'sheet 1000 600 x' 'blade 3' 'trim 0' 'need 3 1000 400 x Side' > list.txt
+mkdir office saw
+: > linked.saw
+ln -s ../linked.saw saw/job-2.saw
+mkfifo saw/job-3.saw
+timeout 60 cat saw/job-3.saw > piped &
+(cd office && expect_exit 0 timeout 60 "$PROGRAM" arrange ../list.txt --out ../saw/job)
+wait
+sed '/^$/q' office/out | expect_exit 0 "$PROGRAM" write -
+for file in saw/job-1.saw linked.saw piped; do cmp out "$file"; done
+test -L saw/job-2.saw
+
+echo 'Some other file' > linked.saw
+expect_exit 2 "$PROGRAM" arrange list.txt --out "$PWD/saw/job"
+expect_text err "saw/job-2.saw: --out would replace a file that isn't a saw file"
+rm saw/job-2.saw
+ln -sf ../office saw/job-3.saw
+expect_exit 3 "$PROGRAM" arrange list.txt --out saw/job
+expect_text err saw/job-3.saw
+test ! -s out
+
 expect_exit 2 "$PROGRAM" read missing
 expect_text err 'no such file or folder'
 
