@@ -4,6 +4,9 @@
 - **No real saw file or old source came with the spec.** The file format, the old C writer and the
   old C reader were all written for this project. Before a real saw runs these files, compare
   FORMAT.md with one of the shop's own.
+- **What if links lead two of a job's names to one file?** Each passes the rule for `--out`, but
+  saving both would have one sheet cut twice and another not at all, against rule 10. So the second
+  counts as a save that failed, with exit code 3.
 
 ## Rules that must always hold
 1. Every part comes off the saw exactly as I drew it: its size, its place and its grain direction.

@@ -223,13 +223,30 @@ fn check_names(stem: cli.File, sheet_count: Size) {
   }
 }
 
+// The device and inode of the regular file that a path leads to.
+fn file_id(path: Path) -> (Int, Int)? {
+  stat = io.stat(path) catch e { fail lost_output(e) }
+  if stat is some(found) and found.kind is :file { (found.device, found.inode) } else { none }
+}
+
+// If links led two names to one file, a sheet would be cut twice and another not at all.
+fn save_sheet(file: Str, path: Path, edit saved: Set<(Int, Int)>) {
+  if file_id(path) is some(id) and saved.has(id) {
+    fail Failure { trouble: :lost_output, message: "an earlier sheet was saved in the same file" }
+  }
+
+  deliver(file, path)
+  if file_id(path) is some(id) { saved.add(id) }
+}
+
 // Every name and every program is checked before the first file is changed.
 fn save_programs(layouts: [Layout], stem: cli.File) {
   check_names(stem, layouts.size)
   files = layouts.map(layout => make_program(layout).file)
+  var saved = Set<(Int, Int)>()
   for index, file in files {
     path = sheet_path(stem, index + 1)
-    deliver(file, path) catch e { fail e.naming(path) }
+    save_sheet(file, path, edit saved) catch e { fail e.naming(path) }
   }
 }
 

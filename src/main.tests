@@ -530,6 +530,10 @@ const two_sheets = """
 
   """
 
+fn two_sheet_files() -> List<Text> {
+  sheets_in(two_sheets).map(text => program.make(layout_file.parse(text)).file)
+}
+
 fn arrange_job(list: Str) -> CommandResult { run_command("arrange - --out job", input: list) }
 
 test "arrange --out prints the same, and saves a saw file for each sheet" with scenarios {
@@ -644,7 +648,7 @@ test "mistakes are reported first, then pieces that don't fit, then names" with 
 }
 
 test "if a later sheet fails its check, not even the first is saved" with scenarios {
-  first = program.make(layout_file.parse(sheets_in(two_sheets)[0])).file
+  first = two_sheet_files()[0]
   with_tool(() => {
     Legacy.write_rows.answer_next(first)
     Legacy.write_rows.answer_next(small_file([]))
@@ -666,7 +670,7 @@ test "if saving fails part way, the file is named and no layouts are printed" wi
 }
 
 test "whatever fails, each of a job's files is the old one or the whole new one" with scenarios {
-  new_files = sheets_in(two_sheets).map(text => program.make(layout_file.parse(text)).file)
+  new_files = two_sheet_files()
   with_tool(() => {
     write_file("job-1.saw", two_sides_file)
     write_file("job-2.saw", two_sides_file)
@@ -681,5 +685,26 @@ test "whatever fails, each of a job's files is the old one or the whole new one"
       found = read_file("job-{index + 1}.saw")
       expect found == new_file or (found == two_sides_file and not is_finished)
     }
+  })
+}
+
+test "no sheet is saved over another through a link" with scenarios {
+  (target, link) = each(("job-1.saw", "job-2.saw"), ("job-2.saw", "job-1.saw"))
+  is_broken = each(true, false)
+  with_tool(() => {
+    if not is_broken { write_file(target, two_sides_file) }
+    file_details.make_symlink(system.any_path(target), system.any_path(link))
+    expect arrange_job(two_sheet_list)
+      == refused(3, "job-2.saw: an earlier sheet was saved in the same file")
+    expect read_file(target) == two_sheet_files()[0]
+  })
+}
+
+test "names that were hard links to one file each get their own sheet" with scenarios {
+  with_tool(() => {
+    write_file("job-1.saw", two_sides_file)
+    file_details.make_hard_link("job-1.saw", "job-2.saw")
+    expect arrange_job(two_sheet_list).exit_code == 0
+    for index, file in two_sheet_files() { expect read_file("job-{index + 1}.saw") == file }
   })
 }
