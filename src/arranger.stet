@@ -1,6 +1,7 @@
 // Decides where each piece of a cut list goes. NOTES.md has the rules.
 import ./geometry { Rect }
 import ./layout { Count, CutList, Layout, Need, Piece, Sheet }
+import ./obstacles { is_cuttable }
 import ./packing { Packing }
 
 // The lines whose pieces have no allowed way.
@@ -27,6 +28,10 @@ fn is_allowed(way: Piece, sheet: Sheet) -> Bool {
   fits(way, sheet.usable()) and not sheet.crosses(way.grain)
 }
 
+spec fn Ways.are_allowed(self, sheet: Sheet) -> Bool {
+  is_allowed(@first, sheet) and if @second is some(second) { is_allowed(second, sheet) }
+}
+
 fn allowed_ways(piece: Piece, sheet: Sheet) -> Ways? {
   var longer = piece, shorter = turned(piece)
   if piece.length < piece.width { swap(edit longer, edit shorter) }
@@ -45,6 +50,10 @@ fn Ways.way_in(self, space: Rect) -> Piece {
 }
 
 fn in_placing_order(list: CutList) -> List<Batch> {
+  claim if succeeds {
+    every batch in result { batch.ways.are_allowed(list.sheet) }
+  }
+
   var batches = List<Batch>(), misfits = List<Need>()
   for need in list.needs {
     if allowed_ways(need.piece, list.sheet) is some(ways) {
@@ -58,7 +67,15 @@ fn in_placing_order(list: CutList) -> List<Batch> {
   batches.sorted_by(batch => (-batch.ways.first.width, -batch.ways.first.length))
 }
 
+spec fn Spot.holds(self, ways: Ways, packings: [Packing]) -> Bool {
+  packings.get(@sheet) is some(packing)
+    and packing.spaces.get(@space) is some(space)
+    and ways.fit(space)
+}
+
 fn smallest_space(packings: [Packing], ways: Ways) -> Spot? {
+  claim if result is some(spot) { spot.holds(ways, packings) }
+
   var best: Spot? = none, best_rank = (0, 0, 0, 0)
   for sheet_index, packing in packings {
     for space_index, space in packing.spaces {
@@ -76,6 +93,9 @@ fn smallest_space(packings: [Packing], ways: Ways) -> Spot? {
 }
 
 fn add_piece(edit packings: List<Packing>, ways: Ways, sheet: Sheet) {
+  proved require ways.are_allowed(sheet) and every each in packings { each.sheet == sheet }
+  claim every each in packings { each.sheet == sheet }
+
   spot = smallest_space(packings, ways) else Spot { sheet: packings.size, space: 0 }
   if spot.sheet == packings.size { packings.push(Packing(sheet)) }
 
@@ -84,6 +104,11 @@ fn add_piece(edit packings: List<Packing>, ways: Ways, sheet: Sheet) {
 }
 
 pub fn arrange(list: CutList) -> List<Layout> {
+  // Every sheet is the one that the list describes, and can be cut.
+  claim if succeeds {
+    every layout in result { layout.sheet == list.sheet and is_cuttable(layout) }
+  }
+
   var packings = List<Packing>()
   for batch in in_placing_order(list) {
     for _ in 0..batch.count { add_piece(edit packings, batch.ways, list.sheet) }

@@ -11,7 +11,7 @@ pub type Obstacle =
   | knot(List<Part>)     // No edge-to-edge cut can separate these parts.
 
 // Some cut has to be the first to go between these parts, and any such cut spoils one of them.
-spec fn is_knot(parts: [Part], blade: Int) -> Bool {
+pub spec fn is_knot(parts: [Part], blade: Int) -> Bool {
   parts.size >= 2 and is_inseparable(parts, :x, blade) and is_inseparable(parts, :y, blade)
 }
 
@@ -33,7 +33,7 @@ spec fn is_against_grain(part: Part, sheet: Sheet) -> Bool {
   (part.grain == :x and sheet.grain == :y) or (part.grain == :y and sheet.grain == :x)
 }
 
-spec fn suits(part: Part, sheet: Sheet) -> Bool {
+pub spec fn suits(part: Part, sheet: Sheet) -> Bool {
   not is_outside(part, sheet) and not is_against_grain(part, sheet)
 }
 

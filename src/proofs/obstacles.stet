@@ -92,7 +92,7 @@ proof fn any_clean_cut_will_do(parts: [Part], axis: Axis, at: Int, blade: Extent
   prove is_good_first_cut(parts, axis, at, blade)
 }
 
-proof fn knots_decide(parts: [Part], blade: Extent) {
+pub proof fn knots_decide(parts: [Part], blade: Extent) {
   require parts.size <= 1 << 48
   claim can_be_cut_apart(parts, blade) == not has_knot(parts, blade)
 
