@@ -1,6 +1,8 @@
 // Decides where each piece of a cut list goes. NOTES.md has the rules.
 import ./geometry { Rect }
-import ./layout { Count, CutList, Layout, Need, Piece, Sheet }
+import ./layout {
+  Count, CutList, Layout, Need, Piece, Sheet, is_same_piece, times_needed, times_placed,
+}
 import ./obstacles { is_cuttable }
 import ./packing { Packing }
 
@@ -29,7 +31,8 @@ fn is_allowed(way: Piece, sheet: Sheet) -> Bool {
 }
 
 spec fn Ways.are_allowed(self, sheet: Sheet) -> Bool {
-  is_allowed(@first, sheet) and if @second is some(second) { is_allowed(second, sheet) }
+  is_allowed(@first, sheet)
+    and if @second is some(second) { is_allowed(second, sheet) and is_same_piece(@first, second) }
 }
 
 fn allowed_ways(piece: Piece, sheet: Sheet) -> Ways? {
@@ -49,13 +52,45 @@ fn Ways.way_in(self, space: Rect) -> Piece {
   if @second is some(second) and not fits(@first, space) { second } else { @first }
 }
 
+// Whichever way it lies, it's too large for the trimmed sheet or against its grain.
+spec fn is_misfit(piece: Piece, sheet: Sheet) -> Bool {
+  (length, width) = (sheet.length - 2 * sheet.trim, sheet.width - 2 * sheet.trim)
+  has_grains = piece.grain is not none and sheet.grain is not none
+  (piece.length > length or piece.width > width or (has_grains and piece.grain != sheet.grain))
+    and (piece.width > length
+      or piece.length > width
+      or (has_grains and piece.grain == sheet.grain))
+}
+
+pub spec fn misfits_of(list: CutList) -> [Need] {
+  list.needs.filter(need => is_misfit(need.piece, list.sheet))
+}
+
+spec fn times_batched(piece: Piece, batches: [Batch]) -> Int {
+  batches.sum(batch => if is_same_piece(batch.ways.first, piece) { batch.count } else { 0 })
+}
+
 fn in_placing_order(list: CutList) -> List<Batch> {
+  claim succeeds == misfits_of(list).is_empty()
+  claim if fails Misfits(refusal) { refusal.needs == misfits_of(list) }
+  claim if succeeds {
+    every piece: Piece {
+      times_batched(piece, result) == times_needed(piece, list.needs)
+    }
+  }
+
   claim if succeeds {
     every batch in result { batch.ways.are_allowed(list.sheet) }
   }
 
   var batches = List<Batch>(), misfits = List<Need>()
-  for need in list.needs {
+  for index, need in list.needs {
+    invariant if misfits.is_empty() {
+      every piece: Piece {
+        times_batched(piece, batches) == times_needed(piece, list.needs[..index])
+      }
+    }
+
     if allowed_ways(need.piece, list.sheet) is some(ways) {
       batches.push(Batch { count: need.count, ways })
     } else {
@@ -92,9 +127,17 @@ fn smallest_space(packings: [Packing], ways: Ways) -> Spot? {
   best
 }
 
+spec fn times_packed(piece: Piece, packings: [Packing]) -> Int {
+  packings.sum(packing => times_placed(piece, packing.parts))
+}
+
 fn add_piece(edit packings: List<Packing>, ways: Ways, sheet: Sheet) {
   proved require ways.are_allowed(sheet) and every each in packings { each.sheet == sheet }
   claim every each in packings { each.sheet == sheet }
+  claim every piece: Piece {
+    times_packed(piece, packings)
+      == times_packed(piece, old packings) + Int(is_same_piece(ways.first, piece))
+  }
 
   spot = smallest_space(packings, ways) else Spot { sheet: packings.size, space: 0 }
   if spot.sheet == packings.size { packings.push(Packing(sheet)) }
@@ -109,9 +152,32 @@ pub fn arrange(list: CutList) -> List<Layout> {
     every layout in result { layout.sheet == list.sheet and is_cuttable(layout) }
   }
 
+  // Each piece is there as many times as it was asked for, and nothing else is.
+  claim if succeeds {
+    every piece: Piece {
+      result.sum(layout => times_placed(piece, layout.parts)) == times_needed(piece, list.needs)
+    }
+  }
+
+  // A list is refused just if some of its lines don't fit, and then with all of those.
+  claim succeeds == misfits_of(list).is_empty()
+  claim if fails Misfits(refusal) { refusal.needs == misfits_of(list) }
+
+  batches = in_placing_order(list)
   var packings = List<Packing>()
-  for batch in in_placing_order(list) {
-    for _ in 0..batch.count { add_piece(edit packings, batch.ways, list.sheet) }
+  for index, batch in batches {
+    invariant every piece: Piece {
+      times_packed(piece, packings) == times_batched(piece, batches[..index])
+    }
+
+    for added in 0..batch.count {
+      invariant every piece: Piece {
+        extra = if is_same_piece(batch.ways.first, piece) { added } else { 0 }
+        times_packed(piece, packings) == times_batched(piece, batches[..index]) + extra
+      }
+
+      add_piece(edit packings, batch.ways, list.sheet)
+    }
   }
 
   packings.map(packing => packing.layout())

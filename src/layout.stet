@@ -25,6 +25,25 @@ pub data Piece { label: Label, length: Extent, width: Extent, grain: Axis? }
 pub data Need { count: Count, piece: Piece }
 pub data CutList { sheet: Sheet, needs: List<Need> }
 
+// They have the same label and size, and the grain along the same side, though one may be turned.
+pub spec fn is_same_piece(a: Piece, b: Piece) -> Bool {
+  is_turned = (a.label, a.length, a.width) == (b.label, b.width, b.length)
+    and (a.grain, b.grain) is (none, none) | (some(:x), some(:y)) | (some(:y), some(:x))
+  a == b or is_turned
+}
+
+spec fn Part.piece(self) -> Piece {
+  Piece { label: @label, length: @rect.x.size, width: @rect.y.size, grain: @grain }
+}
+
+pub spec fn times_placed(piece: Piece, parts: [Part]) -> Int {
+  parts.count(part => is_same_piece(part.piece(), piece))
+}
+
+pub spec fn times_needed(piece: Piece, needs: [Need]) -> Int {
+  needs.sum(need => if is_same_piece(need.piece, piece) { need.count } else { 0 })
+}
+
 pub fn Sheet.whole(self) -> Rect {
   Rect { x: Span { start: 0, size: @length }, y: Span { start: 0, size: @width } }
 }

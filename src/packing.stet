@@ -3,7 +3,7 @@ part proofs/packing
 
 import ./bands { is_among }
 import ./geometry { Extent, Rect, Span, are_apart }
-import ./layout { Layout, Part, Piece, Sheet, in_place_order }
+import ./layout { Layout, Part, Piece, Sheet, in_place_order, is_same_piece, times_placed }
 import ./obstacles { has_knot, is_cuttable, is_knot, suits }
 
 pub type Packing {
@@ -73,6 +73,10 @@ pub fn Packing.place(edit self, piece: Piece, index: Int) {
   proved require 0 <= index < @spaces.size and not @sheet.crosses(piece.grain)
   proved require piece.length <= @spaces[index].x.size and piece.width <= @spaces[index].y.size
   claim @sheet == old @sheet
+  claim every wanted: Piece {
+    times_placed(wanted, @parts)
+      == times_placed(wanted, old @parts) + Int(is_same_piece(piece, wanted))
+  }
 
   space = @spaces[index]
   rect = Rect {
@@ -91,6 +95,9 @@ pub fn Packing.place(edit self, piece: Piece, index: Int) {
 
 pub fn Packing.layout(self) -> Layout {
   claim result.sheet == @sheet and is_cuttable(result)
+  claim every piece: Piece {
+    times_placed(piece, result.parts) == times_placed(piece, @parts)
+  }
 
   parts = in_place_order(@parts)
   proof placed_parts_have_no_knot(parts, @spaces, @parts, @sheet.blade)
