@@ -44,13 +44,19 @@ table Trouble  | exit_code: u8 {
 
 type Failure { trouble: Trouble, message: Text }
 
-// Nothing is saved or printed for the saw, unless it was read back as it was drawn.
-claim before deliver(file, _) {
-  any read_layout(_) returned drawn {
-    any program.make(layout) returned made { layout == drawn and made.file == file }
-  }
+spec fn was_checked(file: Str, drawn: Layout) -> Bool {
+  any program.make(layout) returned made { layout == drawn and made.file == file }
 }
 
+// Nothing is saved or printed for the saw, unless it was read back as it was drawn or arranged.
+claim before deliver(file, _) {
+  (any read_layout(_) returned drawn { was_checked(file, drawn) })
+    or any make_layouts(_) returned layouts {
+      any arranged in layouts { was_checked(file, arranged) }
+    }
+}
+
+claim before deliver(_, target) { refuse_to_replace(target) returned _ }
 claim never uses files except [files.read, deliver]
 claim never uses Stdout except [deliver, list_cuts, print_layouts, cli.read, cli.report]
 
@@ -85,6 +91,10 @@ fn read_layout(file: cli.FileOrDash) -> Layout {
 }
 
 fn read_list(file: cli.FileOrDash) -> CutList {
+  claim if succeeds {
+    any read_input(_) returned text { layout_file.parse_list(text) returns list and list == result }
+  }
+
   layout_file.parse_list(read_input(file)) catch layout_file.BadLayout(e) { fail bad_text(file, e) }
 }
 
@@ -164,6 +174,9 @@ fn write_program(input: cli.FileOrDash, out: cli.File?) {
   claim never uses Stdout except [deliver]
   claim never uses files except [read_layout, refuse_to_replace, deliver]
   claim before deliver(_, target) { refuse_to_replace(target) returned _ }
+  claim before deliver(file, _) {
+    any read_layout(_) returned drawn { was_checked(file, drawn) }
+  }
 
   // It reads and writes where it was asked to, and hands the file over once.
   claim before read_layout(source) { source == input }
@@ -188,6 +201,9 @@ fn write_program(input: cli.FileOrDash, out: cli.File?) {
 }
 
 fn make_layouts(list: CutList) -> List<Layout> {
+  claim if succeeds { arranger.arrange(list) returned result }
+  claim (fails Failure { trouble: :obstructed, .. }) == not arranger.misfits_of(list).is_empty()
+
   arranger.arrange(list) catch misfits {
     io.print_error(report.misfit_list(misfits.needs))
     fail Failure { trouble: :obstructed, message: "this list can't be arranged" }
@@ -195,6 +211,8 @@ fn make_layouts(list: CutList) -> List<Layout> {
 }
 
 fn print_layouts(layouts: [Layout]) {
+  claim if succeeds { io.printed() == report.arrangement(layouts).bytes }
+
   print(report.arrangement(layouts))
   io.print_error(report.arrangement_summary(layouts))
 }
@@ -207,8 +225,17 @@ fn Failure.naming(self, path: Path) -> Failure {
   Failure { trouble: @trouble, message: "{path.display()}: {@message}" }
 }
 
+spec fn were_names_checked(stem: cli.File, sheet_count: Size) -> Bool {
+  every index in 0..sheet_count { refuse_to_replace(sheet_path(stem, index + 1)) returned _ }
+}
+
 fn check_names(stem: cli.File, sheet_count: Size) {
+  claim if succeeds { were_names_checked(stem, sheet_count) }
+  claim if succeeds { io.exists(sheet_path(stem, sheet_count + 1)) returned false }
+
   for index in 0..sheet_count {
+    invariant were_names_checked(stem, index)
+
     path = sheet_path(stem, index + 1)
     refuse_to_replace(path) catch e { fail e.naming(path) }
   }
@@ -241,8 +268,26 @@ fn save_sheet(file: Str, path: Path, edit saved: Set<(Int, Int)>) {
 
 // Every name and every program is checked before the first file is changed.
 fn save_programs(layouts: [Layout], stem: cli.File) {
+  proved require every layout in layouts { is_cuttable(layout) }
+  claim never fails Failure { trouble: :obstructed, .. }
+  claim before deliver(_, _) { check_names(stem, layouts.size) returned _ }
+  claim before program.make(_) { deliver never called }
+
+  // Each sheet's program is saved under that sheet's number, and nowhere else.
+  claim before deliver(file, target) {
+    any index in 0..layouts.size {
+      target == sheet_path(stem, index + 1) and was_checked(file, layouts[index])
+    }
+  }
+
   check_names(stem, layouts.size)
-  files = layouts.map(layout => make_program(layout).file)
+  var files = List<Text>()
+  for index, layout in layouts {
+    invariant files.size == index and every done, file in files { was_checked(file, layouts[done]) }
+
+    files.push(make_program(layout).file)
+  }
+
   var saved = Set<(Int, Int)>()
   for index, file in files {
     path = sheet_path(stem, index + 1)
@@ -251,6 +296,16 @@ fn save_programs(layouts: [Layout], stem: cli.File) {
 }
 
 fn arrange_list(input: cli.FileOrDash, out: cli.File?) {
+  // What's printed and saved is the arrangement of the list that was read.
+  claim before make_layouts(list) { read_list(input) returned list }
+  claim before save_programs(layouts, stem) { out == stem and make_layouts returned layouts }
+  claim before print_layouts(layouts) { make_layouts returned layouts }
+
+  // It only prints once every file has been saved.
+  claim before print_layouts(_) { out is none or save_programs returned _ }
+  claim never uses Stdout except [save_programs, print_layouts]
+  claim never uses files except [read_list, save_programs]
+
   layouts = make_layouts(read_list(input))
   if out is some(stem) { save_programs(layouts, stem) }
   print_layouts(layouts)
@@ -274,6 +329,7 @@ fn run(command: Command) {
   // Asked to write, it does that once, and nothing else.
   claim if command is :write(layout, options) {
     list_cuts never called
+      and arrange_list never called
       and deliver.calls.size <= 1
       and (fails or write_program(layout, options.out) returned _)
   }
@@ -286,13 +342,15 @@ fn run(command: Command) {
 }
 
 fn main() -> u8 {
-  // It only exits with 1 if the layout that it read can't be cut.
+  // It only exits with 1 if the layout that it read can't be cut, or a listed piece doesn't fit.
   claim if result == 1 {
-    any read_layout(_) returned drawn { not is_cuttable(drawn) }
+    (any read_layout(_) returned drawn { not is_cuttable(drawn) })
+      or any read_list(_) returned list { not arranger.misfits_of(list).is_empty() }
   }
 
   // A refusal is never passed off as success, or as some other trouble.
   claim if make_program failed Failure { trouble: :obstructed, .. } { result == 1 }
+  claim if make_layouts failed _ { result == 1 }
 
   // It only exits with 0 after doing what it was asked, once.
   claim run.calls.size <= 1
