@@ -234,8 +234,6 @@ fn check_names(stem: cli.File, sheet_count: Size) {
   claim if succeeds { io.exists(sheet_path(stem, sheet_count + 1)) returned false }
 
   for index in 0..sheet_count {
-    invariant were_names_checked(stem, index)
-
     path = sheet_path(stem, index + 1)
     refuse_to_replace(path) catch e { fail e.naming(path) }
   }

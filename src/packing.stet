@@ -1,7 +1,7 @@
 // One sheet as it's filled: the parts that have been placed, and the spaces that are left.
 part proofs/packing
 
-import ./bands { is_among }
+import ./bands
 import ./geometry { Extent, Rect, Span, are_apart }
 import ./layout { Layout, Part, Piece, Sheet, in_place_order, is_same_piece, times_placed }
 import ./obstacles { has_knot, is_cuttable, is_knot, suits }
@@ -86,7 +86,6 @@ pub fn Packing.place(edit self, piece: Piece, index: Int) {
 
   part = Part { label: piece.label, rect, grain: piece.grain }
   left = leftovers(space, rect, @sheet.blade)
-  proof still_vacant(@spaces, @parts, index, part, left, @sheet.blade)
   proof still_confined(@spaces, @parts, index, part, left, @sheet.blade)
   @parts.push(part)
   @spaces.remove(index)

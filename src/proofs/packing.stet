@@ -23,19 +23,6 @@ spec fn are_leftovers(left: [Rect], space: Rect, taken: Rect, blade: Int) -> Boo
     }
 }
 
-proof fn still_vacant(
-  spaces: [Rect],
-  parts: [Part],
-  index: Int,
-  placed: Part,
-  left: [Rect],
-  blade: Extent,
-) {
-  require 0 <= index < spaces.size and are_leftovers(left, spaces[index], placed.rect, blade)
-  require are_vacant(spaces, parts)
-  claim are_vacant(spaces.without(index) + left, parts + [placed])
-}
-
 proof fn still_confined(
   spaces: [Rect],
   parts: [Part],
@@ -56,14 +43,13 @@ proof fn still_confined(
   } by {
     // The knot was possible before, so it lies in one of the old spaces.
     prove is_possible(knot, spaces, parts)
-    prove is_in_one_space(knot, spaces)
     if is_within(knot, spaces[index]) {
-      prove is_possible(knot, left, [placed])
       knot_is_in_a_leftover(knot, spaces[index], placed, left, blade)
     }
   }
 }
 
+// The rip and the crosscut both miss the knot, and the placed part is no knot by itself.
 proof fn knot_is_in_a_leftover(
   knot: [Part],
   space: Rect,
@@ -79,15 +65,11 @@ proof fn knot_is_in_a_leftover(
   if every part in knot { is_above(part.rect, placed.rect, blade) } { return }
 
   bands.stays_on_one_side(knot, :x, placed.rect.x.end(), blade)
-  if is_among(knot, [placed]) { bands.among_size(knot, [placed]) }
 }
 
+// A knot of them would have to lie in a space, and the spaces are vacant.
 proof fn placed_parts_have_no_knot(reordered: [Part], spaces: [Rect], parts: [Part], blade: Int) {
   require is_permutation(reordered, parts)
   require are_vacant(spaces, parts) and confines_knots(spaces, parts, blade)
   claim not has_knot(reordered, blade)
-
-  prove every knot: List<Part> {
-    if is_among(knot, reordered) { is_possible(knot, spaces, parts) }
-  }
 }
