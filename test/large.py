@@ -1,14 +1,16 @@
 #!/usr/bin/env python3
-"""Runs the built program, $PROGRAM, on layouts far larger and deeper than a shop would draw."""
+"""Runs the built program, $PROGRAM, on layouts and lists far larger than a shop would write."""
 import os
 import subprocess
+from collections import Counter
 
 HEADING = "sheet 99999.9 99999.9 x\nblade 3\ntrim 10\n"
 
 
-def run(command, text):
+def run(command, text, *options):
     return subprocess.run(
-        [os.environ["PROGRAM"], command, "-"], input=text.encode(), capture_output=True, timeout=300
+        [os.environ["PROGRAM"], command, "-", *options],
+        input=text.encode(), capture_output=True, timeout=300,
     )
 
 
@@ -56,3 +58,27 @@ refused = write(inner + frame)
 named = sorted(row.split(":")[0].strip() for row in refused.stderr.decode().splitlines()[1:-1])
 assert refused.returncode == 1 and refused.stdout == b""
 assert named == [f"p{len(inner) + n}" for n in range(4)], named[:20]
+
+
+def expect_arranged(heading, needs, *options):
+    """Checks the parts that `arrange` prints against the list. Returns each sheet's layout."""
+    lines = (f"need {count} {length} {width} x p{n}\n" for n, (count, length, width) in enumerate(needs))
+    arranged = run("arrange", heading + "".join(lines), *options)
+    assert arranged.returncode == 0, arranged.stderr[:500]
+
+    printed = arranged.stdout.decode()
+    found = Counter(row.split(" ", 3)[3] for row in printed.splitlines() if row.startswith("part"))
+    assert found == {f"{length} {width} x p{n}": count for n, (count, length, width) in enumerate(needs)}
+    return printed.split("\n\n")
+
+
+# The longest lists: with a sheet for each piece, with one for them all, and in between.
+PLYWOOD = "sheet 2440 1220 x\nblade 3.2\ntrim 10\n"
+assert len(expect_arranged(PLYWOOD, [(10_000, 1300, 1100)])) == 10_000
+
+varied = [(1, 50 + n * 389 % 1151, 50 + n * 211 % 653) for n in range(10_000)]
+for stem, heading in [("huge", HEADING), ("plywood", PLYWOOD)]:
+    sheets = expect_arranged(heading, varied, "--out", stem)
+    assert sum(name.startswith(stem) for name in os.listdir()) == len(sheets)
+    with open(f"{stem}-{len(sheets)}.saw", "rb") as last:
+        assert last.read() == run("write", sheets[-1]).stdout
