@@ -2,7 +2,8 @@
 
 Turns a cabinetmaker's sheet layout into a program for a panel saw, which can only cut all the way
 across a piece. It finds the order of cuts and allows for the trim and the blade. If the layout
-can't be cut, it names the parts that are in the way.
+can't be cut, it names the parts that are in the way. It can also draw the layouts itself, from a
+cut list.
 
 It takes over from the shop's older C writer, which only handles simple rows. Before a file is
 handed over, the old C reader reads it back. For simple rows the old writer runs too, and its file
@@ -35,8 +36,8 @@ read to find out. New files, devices and pipes are simply written.
 **If a layout is refused, an earlier `--out` file still holds the earlier program.** Check that
 `write` succeeded before you take the file to the saw.
 
-The exit code is 1 if the layout can't be cut, 2 for a bad input or option, 3 if the output couldn't
-be written, and 4 if a check found a fault in this program.
+The exit code is 1 if the layout can't be cut or a listed piece doesn't fit, 2 for a bad input or
+option, 3 if the output couldn't be written, and 4 if a check found a fault in this program.
 
 ## A layout
     # A line that starts with # is a comment.
@@ -63,9 +64,57 @@ Anything else is refused, such as `1.200`, `600.000`, `3.25`, `1e3`, `+3`, `-0`,
 A label is all the rest of its line, including a `#` and whatever follows it. **If you join files,
 each must end with a line break,** or the next file's first line can become part of a label.
 
+## From a cut list to saw files
+A list is written like a layout, with `need COUNT LENGTH WIDTH GRAIN LABEL` in place of `part` lines.
+COUNT is digits alone, at least 1, and a list has at most 10,000 pieces. GRAIN is `x` (along the
+piece's length), `y` (along its width) or `none`. examples/kitchen.txt asks for these:
+
+    sheet 2440 1220 x
+    blade 3.2
+    trim 10
+    need 4 720 560 x Side
+    need 2 564 560 x Bottom
+    need 2 500 562 none Shelf
+    need 4 297 715 y Door
+    need 4 564 100 none Rail
+
+`arrange` places the widest pieces first, each in the smallest space that holds it, and may turn
+them. NOTES.md has the exact rules. It doesn't search, so **another arrangement may use fewer sheets.**
+
+    tmp/main arrange examples/kitchen.txt --out tmp/kitchen
+    tmp/main read tmp/kitchen-1.saw
+    tmp/main read tmp/kitchen-2.saw
+
+It takes `-` for standard input. It prints each sheet as a layout that `write` accepts, one at a
+time, and puts `2 sheets, 16 pieces.` on standard error:
+
+    # Sheet 1 of 2
+    sheet 2440 1220 x
+    blade 3.2
+    trim 10
+    part 10 10 720 560 x Side
+    part 733.2 10 720 560 x Side
+    ...
+
+    # Sheet 2 of 2
+    ...
+
+If a piece is too large or against the grain whichever way it lies, the list is refused, with a line
+such as `Top doesn't fit: 1200.1 x 600, grain y` for each.
+
+`--out tmp/kitchen` also saves tmp/kitchen-1.saw, tmp/kitchen-2.saw and so on, each just as `write`
+would. Nothing is saved unless every name passes `write`'s rule for `--out`. Nor is it if the next
+name, here tmp/kitchen-3.saw, is left from a longer job, since somebody might cut it. That's exit
+code 2: remove it and any after it.
+
+**If saving fails part way, the files may be a mix of the old job and the new.** Each is whole, and
+nothing in it says which job it's from. `arrange` then names the file, prints no layouts and exits
+with 3. Being stopped, or losing power, can leave the same mix. Cut none of the files until a run
+has succeeded.
+
 ## How sure it is
-**Checked on every run.** It's proved that `write` hands over no file unless the old reader's
-account of it passes a check, and that the check ensures all of this:
+**Checked on every run.** It's proved that `write` and `arrange` hand over no file unless the old
+reader's account of it passes a check, and that the check ensures all of this:
 - The parts are just those in the layout, with their size, place, grain direction and label.
 - No cut passes through a part, and each goes from edge to edge of a piece that's already free.
 - Parts, offcuts and sawdust add up to the sheet's area.
@@ -90,15 +139,30 @@ These are proved too:
   isn't empty and doesn't begin with `PANELSAW 1`. It looks once, before planning the cuts, so it
   wouldn't notice a file that another program put there after that.
 
+And of `arrange`, for any list:
+- The layouts have every piece exactly as many times as it was asked for, and nothing else. Each has
+  its label and its size, with its grain along the side that was given.
+- Every layout is on the list's sheet, with its blade and trim, and can be cut.
+- The lines that don't fit are just those whose piece is too large or against the grain both ways.
+  Arranging is refused if there are any, and only then is the exit code 1.
+- Before it saves anything, it has looked at every name as `write` does, found nothing at the next
+  one, and finished checking programs. Here too it looks once, so don't run two jobs with one stem
+  at the same time.
+- All that it saves is a sheet's checked program under that sheet's number. It prints no layouts
+  unless saving has succeeded.
+
 **Only tested.**
+- That each piece goes just where the rules say, which is compared with a slow model, and that a
+  printed layout reads back as the one that was arranged.
+- That `arrange --out` leaves no sheet unsaved.
 - That a plan becomes a file that passes the check. If it didn't, a layout that can be cut would get
   exit code 4 and no file. The tests generate sheets of any size, and try every blade and every trim
   up to 50 mm.
 - That a refusal lists every locked group of parts, and not just one.
 - The old C writer and reader, which run in a sandbox. The check believes the reader about what a
   file means, and the writer about which layouts are simple rows.
-- The rest of reading a layout's text, which includes putting each measurement in its place, and
-  refusing a mistake with exit code 2. The other proofs start from the layout that was read.
+- The rest of reading a layout or a list, which includes its counts, putting each measurement in its
+  place, and refusing a mistake with exit code 2. The other proofs start from what was read.
 - The wording and figures of the reports.
 - That `--out` saves the checked file whole or not at all, and how it treats links, devices and
   pipes. Without `--out`, it's proved that a successful run prints just the checked file.
@@ -111,3 +175,5 @@ FORMAT.md describes the saw file, and legacy/ has the old C code. In src/, `layo
 layout, `obstacles` and `planner` find its cuts with `bands`, and `writer` spells them out.
 `program` checks the result, by having `cutting` replay what the old reader reports.
 `obstacles` also defines which layouts can be cut, and the lemmas for that are in src/proofs/.
+`layout_file` reads a list too. `arranger` chooses a space for each piece, and `packing` keeps one
+sheet's parts and spaces.

@@ -78,6 +78,9 @@ expect_text out 'Right side  720 x 560  783.2, 10  x'
 examples=$(dirname "$0")/../examples
 expect_exit 0 "$PROGRAM" write "$examples/cabinet.txt"
 expect_text err '8 parts, 10 offcuts, 17 cuts. Read back as drawn.'
+expect_exit 0 "$PROGRAM" arrange "$examples/kitchen.txt" --out kitchen
+expect_text err '2 sheets, 16 pieces.'
+expect_exit 0 "$PROGRAM" read kitchen-2.saw
 expect_exit 1 "$PROGRAM" write "$examples/pinwheel.txt"
 expect_text err 'No edge-to-edge cut can separate these parts'
 
