@@ -4,9 +4,10 @@
 - **No real saw file or old source came with the spec.** The file format, the old C writer and the
   old C reader were all written for this project. Before a real saw runs these files, compare
   FORMAT.md with one of the shop's own.
-- **What if links lead two of a job's names to one file?** Each passes the rule for `--out`, but
-  saving both would have one sheet cut twice and another not at all, against rule 10. So the second
-  counts as a save that failed, with exit code 3.
+- **Should simple rows keep their end too?** The ticket for keeping the end makes no exception for
+  them, but their files would no longer match the old writer's, and it doesn't lift rule 5. So rule 5
+  wins, and they're still ripped along the whole sheet. That includes many small jobs, such as a
+  single part, or a few of one width side by side.
 
 ## Rules that must always hold
 1. Every part comes off the saw exactly as I drew it: its size, its place and its grain direction.
@@ -21,6 +22,8 @@
 10. I get every piece on my list exactly as many times as I asked, at its size, with its grain along
     the side that I gave.
 11. Every arranged sheet can be cut.
+12. An end that's cut off first is never cut again, and reads back as one offcut.
+13. Keeping the end never changes a part, or whether my layout is accepted.
 
 ## Other rules that a user would notice
 - A measurement that's finer than 0.1 mm is refused, and never rounded. Enter a 3.175 blade as 3.2.
@@ -28,8 +31,10 @@
 - The blade may overhang the edge of a piece, and shave off a sliver of any width.
 - A part whose grain is drawn across the sheet's is an obstacle, in simple rows too. On a sheet with
   no grain, a part may have either, and keeps it in the file.
-- Each piece is cut at every gap, from its low end. The sheet is ripped first wherever it can be.
-  No attempt is made to save cuts or to leave larger offcuts.
+- Unless the layout is simple rows or has no parts, the sheet's end is crosscut off straight after
+  trimming if it's at least 300 long and has a larger area than the side.
+- What holds the parts is then ripped first wherever it can be, and each piece is cut at every gap,
+  from its low end. No other attempt is made to leave larger offcuts, and none to save cuts.
 - Every piece of waste that the blade doesn't consume counts as an offcut, however small, including
   what's trimmed off.
 - Each group of parts that's locked together is reported by one obstacle. Mending that may uncover
@@ -57,3 +62,4 @@
   then a file left from a longer job. A refusal prints no layouts and changes no file.
 - Anything at the next name in the series counts as left from a longer job, even an empty file, a
   folder or a broken link. For a list with no pieces, that name is STEM-1.saw.
+- If links lead two of a job's names to one file, the second save fails with exit code 3.
