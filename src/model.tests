@@ -1,5 +1,5 @@
-// A slow model of which layouts can be cut, and of how a list is arranged. It shares no code with
-// the program.
+// A slow model of which layouts can be cut, which keep their end, and how a list is arranged. It
+// shares no code with the program.
 import ./geometry { Rect, Span }
 import ./layout { CutList, Layout, Part, Piece, Sheet }
 
@@ -31,6 +31,39 @@ pub fn can_be_cut(rects: [Rect], blade: Int) -> Bool {
   }
 
   false
+}
+
+fn are_a_blade_apart(a: Span, b: Span, blade: Int) -> Bool {
+  a.start + a.size + blade <= b.start or b.start + b.size + blade <= a.start
+}
+
+fn is_simple_rows(layout: Layout) -> Bool {
+  Layout { sheet, parts } = layout
+  for index, a in parts {
+    for b in parts[..index] {
+      are_neighbours = a.rect.y == b.rect.y and are_a_blade_apart(a.rect.x, b.rect.x, sheet.blade)
+      if not (are_neighbours or are_a_blade_apart(a.rect.y, b.rect.y, sheet.blade)) { return false }
+    }
+  }
+
+  parts.all(part => is_in_bounds(part, sheet))
+}
+
+// For a layout that can be cut. One with no parts counts as simple rows.
+pub fn end_to_keep(layout: Layout) -> Rect? {
+  if is_simple_rows(layout) { return none }
+
+  Sheet { length, width, blade, trim, .. } = layout.sheet
+  var end_start = 0, side_start = 0
+  for part in layout.parts {
+    end_start = max(end_start, part.rect.x.start + part.rect.x.size + blade)
+    side_start = max(side_start, part.rect.y.start + part.rect.y.size + blade)
+  }
+
+  (end_length, end_width) = (length - trim - end_start, width - 2 * trim)
+  side_area = max(width - trim - side_start, 0) * (length - 2 * trim)
+  if end_length < 3000 or end_length * end_width <= side_area { return none }
+  Rect { x: Span { start: end_start, size: end_length }, y: Span { start: trim, size: end_width } }
 }
 
 fn part_at(way: Piece, x: Int, y: Int) -> Part {

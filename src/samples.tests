@@ -212,6 +212,16 @@ fn divided_layout(seed: u64, chosen_sheet: Sheet?, levels: Int) -> Layout {
 pub fn row_layout(seed: u64, sheet: Sheet? = none) -> Layout { divided_layout(seed, sheet, 2) }
 pub fn nested_layout(seed: u64, sheet: Sheet? = none) -> Layout { divided_layout(seed, sheet, 9) }
 
+// Rows or nested parts in one corner of a sheet, which leave any amount of it unused.
+pub fn small_job(seed: u64, chosen_sheet: Sheet? = none) -> Layout {
+  var rng = random.new(~seed)
+  sheet = chosen_sheet else two_sides().sheet
+  length = sheet.length - rng.below(sheet.usable().x.size)
+  width = sheet.width - rng.below(sheet.usable().y.size)
+  corner = divided_layout(seed, Sheet { ..sheet, length, width }, 2 + rng.below(4))
+  Layout { sheet, parts: corner.parts }
+}
+
 pub type ShopBlade = Int where 1 <= it <= 200
 
 // A scattered layout, enlarged until its narrowest gaps are about as wide as this blade.
