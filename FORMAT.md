@@ -43,3 +43,8 @@ width. All parts lie inside the trim, and rows and neighbours are at least a bla
 It writes a `1 STRIP` for each row and a `2 PART` for each part, in rising order, even where a row
 is one part as long as the sheet. It writes one `WASTE` wherever the next row or part doesn't start
 straight after the blade, and none after the last.
+
+## A kept end
+Where the new writer keeps the end of a sheet (README.md), a `1 STRIP` takes the whole trimmed width,
+and a `2 STRIP` runs from the trim to the parts' furthest edge. Levels 3 and on divide that. A row
+that's one part, as long as that piece, is a `3 PART`.

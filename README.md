@@ -64,6 +64,22 @@ Anything else is refused, such as `1.200`, `600.000`, `3.25`, `1e3`, `+3`, `-0`,
 A label is all the rest of its line, including a `#` and whatever follows it. **If you join files,
 each must end with a line break,** or the next file's first line can become part of a label.
 
+## Keeping the end of a sheet
+Draw a small job at the sheet's low x, and the rest can go back on the rack in one piece. Inside the
+trim:
+- The *end* starts a blade past the furthest edge of any part along x, and has the whole width.
+- The *side* starts a blade past the furthest edge of any part along y, and has the whole length. If
+  there's no room for it, its area is 0.
+
+If the end is at least 300 long and has a larger area than the side, it's crosscut off straight
+after trimming, and `read` lists it as one offcut. The piece that holds the parts is then ripped
+first wherever it can be. Otherwise, in a tie too, or with no parts, that's done to the whole trimmed
+sheet. This needs no option, and goes for both `write` and `arrange --out`.
+
+**Simple rows are the exception, and are still ripped along the whole sheet,** since their file has
+to match the old writer's. That's any layout in which the parts of each row all have the same y and
+the same width, even a single part. `write`'s summary then says `and the same as the old writer's`.
+
 ## From a cut list to saw files
 A list is written like a layout, with `need COUNT LENGTH WIDTH GRAIN LABEL` in place of `part` lines.
 COUNT is digits alone, at least 1, and a list has at most 10,000 pieces. GRAIN is `x` (along the

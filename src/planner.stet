@@ -3,6 +3,7 @@ import ./bands { high_edge, is_inseparable }
 import ./geometry { Axis, Extent, Rect, Span, max_length }
 import ./layout { Layout, Part }
 import ./obstacles { Obstacle, has_knot, is_cuttable }
+import ./sheet_end { kept_end }
 
 pub type Action = waste | strip | part(Part)
 pub data Record { level: Int, size: Extent, action: Action }
@@ -98,7 +99,16 @@ pub fn plan(layout: Layout) -> List<Record> {
   if not found.is_empty() { fail Obstructed { obstacles: found } }
 
   blade = layout.sheet.blade
-  var records = List<Record>(), waiting = divide(layout.sheet.usable(), 1, layout.parts, blade)
+  var records = List<Record>(), piece = layout.sheet.usable(), first_level = 1
+  if kept_end(layout) is some(end) {
+    // A strip of the whole width needs no rip, so the crosscut comes straight after trimming.
+    piece.x.size = end.x.start - blade - piece.x.start
+    records.push(Record { level: 1, size: piece.y.size, action: :strip })
+    records.push(Record { level: 2, size: piece.x.size, action: :strip })
+    first_level = 3
+  }
+
+  var waiting = divide(piece, first_level, layout.parts, blade)
   while waiting.pop() is some(strip) {
     invariant every later in waiting { later.is_workable(blade) }
     invariant every later in waiting { later.level + later.most_strips() <= 3 * layout.parts.size }

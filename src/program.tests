@@ -1,5 +1,6 @@
 import ./layout { Sheet }
-import ./samples { nested_layout, part, rect, row_layout, small_file, small_layout }
+import ./model
+import ./samples { nested_layout, part, rect, row_layout, small_file, small_job, small_layout }
 
 test "simple rows go through both writers" (seed: u64) {
   expect make(row_layout(seed)).is_simple_rows
@@ -46,6 +47,23 @@ test "the smallest parts can be cut from the far corners of the largest sheet" {
 
 test "a row of two widths is too much for the old writer, but not for the new" {
   expect not make(small_layout([rect(0, 0, 10, 10), rect(13, 0, 10, 9)])).is_simple_rows
+}
+
+test "a small job's end comes off straight after trimming, and stays whole" (
+  seed: u64,
+  sheet: Sheet?,
+) {
+  job = small_job(seed, sheet)
+  sawn = make(job).cutting
+  expect in_place_order(sawn.parts) == in_place_order(job.parts)
+
+  end = model.end_to_keep(job) else return
+  Sheet { blade, trim, .. } = job.sheet
+  passes = if trim == 0 { sawn.passes[..] } else { sawn.passes[4..] }
+  expect passes[0].piece == job.sheet.usable()
+  expect passes[0].cut.kerf == rect(end.x.start - blade, trim, blade, end.y.size)
+  expect passes[1..].all(pass => pass.piece.x.end() < end.x.start)
+  expect sawn.offcuts.count(offcut => offcut == end) == 1
 }
 
 fn one_part() -> Layout { small_layout([rect(0, 10, 20, 30)]) }
