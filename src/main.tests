@@ -931,3 +931,23 @@ test "arrange --out keeps the end, which reads back as one offcut" with scenario
     expect run_command("read desk-1.saw") == CommandResult { stdout: expected }
   })
 }
+
+test "if the end doesn't read back whole, the saw gets nothing" with scenarios {
+  drawing = "sheet 1000 600 x\nblade 4\ntrim 0\npart 0 0 100 600 x A\npart 104 0 100 50 x B\n"
+  halved = samples.sealed([
+    "PANELSAW 1",
+    "SHEET 010000 006000 X",
+    "BLADE 000040",
+    "TRIM 000000",
+    "1 STRIP 006000",
+    "2 PART 001000 A A",
+    "2 STRIP 001000",
+    "3 PART 000500 P B",
+    "2 WASTE 004000",
+  ])
+  with_tool(() => {
+    Legacy.read.answer_next(Legacy.read(halved))
+    expect run_command("write -", input: drawing)
+      == refused(4, "internal fault: the sheet's end doesn't read back as one offcut")
+  })
+}

@@ -5,6 +5,7 @@ import ./layout { Layout, in_place_order }
 import ./legacy { Legacy }
 import ./obstacles { is_cuttable }
 import ./planner
+import ./sheet_end { kept_end }
 import ./writer
 
 pub data Program {
@@ -20,6 +21,7 @@ pub type FailedCheck =
   | unreadable(Writer, legacy.BadSawFile)
   | impossible(Writer, cutting.Impossible)
   | not_as_drawn(Writer)
+  | end_not_whole
   | writers_differ
 
 // The whole sheet is cut up, into the drawn parts and no others.
@@ -74,6 +76,10 @@ pub fn make(layout: Layout) -> Program {
 
   file = writer.write(layout.sheet, planner.plan(layout))
   replayed = read_back(file, layout, :new_writer)
+  if kept_end(layout) is some(end) and not replayed.offcuts.has(end) {
+    fail FailedCheck.end_not_whole
+  }
+
   old_file = Legacy.write_rows(layout) catch legacy.NotSimpleRows(_) {
     return Program { file, cutting: replayed, is_simple_rows: false }
   }

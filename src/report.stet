@@ -166,6 +166,7 @@ pub fn failed_check(check: FailedCheck) -> Text {
     :unreadable(writer, e) => "{file_of(writer)} can't be read at line {e.line_number}: {e.reason}"
     :impossible(writer, e) => "{file_of(writer)} can't be sawn: {e.message}"
     :not_as_drawn(writer) => "{file_of(writer)} doesn't read back as drawn"
+    :end_not_whole => "the sheet's end doesn't read back as one offcut"
     :writers_differ => "the new writer's file isn't the same as the old writer's"
   }
 }
