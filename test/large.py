@@ -42,6 +42,15 @@ grid = [(10 + 303 * column, 10 + 303 * row, 300, 300) for row in range(320) for 
 _, summary = expect_round_trip(grid)
 assert "the same as the old writer's" in summary
 
+# With one part narrower, these aren't simple rows. The end ties with the side, until a column goes.
+uneven = [(10, 10, 300, 299)] + grid[1:]
+file, _ = expect_round_trip(uneven)
+assert file.splitlines()[4] == "1 STRIP 003000"
+file, _ = expect_round_trip([rect for rect in uneven if rect[0] < grid[-1][0]])
+assert file.splitlines()[4:7] == ["1 STRIP 999799", "2 STRIP 966540", "3 STRIP 003000"]
+offcuts = run("read", file).stdout.decode().split("\n\n")[3]
+assert offcuts.splitlines()[-1].split() == "3322.9 x 99979.9 96667, 10".split()
+
 # Each part has to come off before the next can, so each is a level deeper.
 stairs = []
 for step in range(1500):
