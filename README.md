@@ -134,13 +134,17 @@ reader's account of it passes a check, and that the check ensures all of this:
 - The parts are just those in the layout, with their size, place, grain direction and label.
 - No cut passes through a part, and each goes from edge to edge of a piece that's already free.
 - Parts, offcuts and sawdust add up to the sheet's area.
+- An end that's kept reads back as one offcut, and no cut passes through it.
 - If the old writer gives a file for this layout, the two files are the same, byte for byte.
 
 **Proved.** A layout *can be cut* if every part is inside the trim, none has its grain across the
 sheet's, and some order of edge-to-edge cuts separates them all without touching one. For any sheet,
 blade, trim and parts:
 - Looking for obstacles and planning the cuts always ends, and doesn't crash, given enough memory.
-- A layout that can be cut gets a plan. Any other is refused with at least one obstacle.
+- A layout that can be cut gets a plan, whether or not its end is kept. Any other is refused with at
+  least one obstacle.
+- An end is chosen just when the rule above says so, and at just that size. The plan then begins with
+  the two strips that set it aside, and all the rest only divides the piece that holds the parts.
 - A refusal by `write` reports just the obstacles that were found in the layout, and exits with 1.
   That code is never given for a layout that can be cut.
 - Every obstacle is real. A part that's named alone is outside the trimmed sheet or against its
@@ -174,6 +178,7 @@ And of `arrange`, for any list:
 - That a plan becomes a file that passes the check. If it didn't, a layout that can be cut would get
   exit code 4 and no file. The tests generate sheets of any size, and try every blade and every trim
   up to 50 mm.
+- The order of cuts among the parts, and that the sheet is ripped first if no end is chosen.
 - That a refusal lists every locked group of parts, and not just one.
 - The old C writer and reader, which run in a sandbox. The check believes the reader about what a
   file means, and the writer about which layouts are simple rows.
@@ -189,6 +194,7 @@ runs these files, compare FORMAT.md with one of the shop's own.
 ## The code
 FORMAT.md describes the saw file, and legacy/ has the old C code. In src/, `layout_file` reads a
 layout, `obstacles` and `planner` find its cuts with `bands`, and `writer` spells them out.
+`sheet_end` tells the planner whether to keep the end.
 `program` checks the result, by having `cutting` replay what the old reader reports.
 `obstacles` also defines which layouts can be cut, and the lemmas for that are in src/proofs/.
 `layout_file` reads a list too. `arranger` chooses a space for each piece, and `packing` keeps one

@@ -26,6 +26,11 @@ pub type Cutting {
     every part in @parts { are_apart(pass.cut.kerf, part.rect) }
   }
 
+  // Nor through an offcut.
+  claim every pass in @passes {
+    every offcut in @offcuts { are_apart(pass.cut.kerf, offcut) }
+  }
+
   // Every cut goes from edge to edge of its piece.
   claim every pass in @passes { goes_across(pass.cut, pass.piece, @sheet.blade) }
 
@@ -35,6 +40,9 @@ pub type Cutting {
   }
   claim every piece in @loose {
     every part in @parts { are_apart(part.rect, piece) }
+  }
+  claim every piece in @loose {
+    every offcut in @offcuts { are_apart(offcut, piece) }
   }
   claim every i in 0..@loose.size {
     every j in 0..i { are_apart(@loose[i], @loose[j]) }

@@ -3,7 +3,7 @@ import ./bands { high_edge, is_inseparable }
 import ./geometry { Axis, Extent, Rect, Span, max_length }
 import ./layout { Layout, Part }
 import ./obstacles { Obstacle, has_knot, is_cuttable }
-import ./sheet_end { kept_end }
+import ./sheet_end { kept_end, reach }
 
 pub type Action = waste | strip | part(Part)
 pub data Record { level: Int, size: Extent, action: Action }
@@ -86,6 +86,15 @@ fn Strip.finished_part(self) -> Part? {
   if @level > 1 and @parts is [part] and part.rect == @rect { part } else { none }
 }
 
+spec fn sets_end_aside(records: [Record], layout: Layout) -> Bool {
+  records.size >= 2
+    and records[0] is Record { level: 1, action: :strip, .. }
+    and records[0].size == layout.sheet.width - 2 * layout.sheet.trim
+    and records[1] is Record { level: 2, action: :strip, .. }
+    and records[1].size == reach(layout.parts, :x) - layout.sheet.trim
+    and every index in 2..records.size { records[index].level >= 3 }
+}
+
 // The strips wait in a list, and not on the call stack, since a saw file may nest to any depth.
 pub fn plan(layout: Layout) -> List<Record> {
   claim terminates
@@ -94,6 +103,9 @@ pub fn plan(layout: Layout) -> List<Record> {
   // A layout is refused just if it can't be cut, and then with the obstacles that were found.
   claim succeeds == is_cuttable(layout)
   claim if fails Obstructed(refusal) { refusal.obstacles == obstacles.find(layout) }
+
+  // A kept end comes off first, and every later record only divides the piece that holds the parts.
+  claim if succeeds and kept_end(layout) is not none { sets_end_aside(result, layout) }
 
   found = obstacles.find(layout)
   if not found.is_empty() { fail Obstructed { obstacles: found } }
@@ -111,7 +123,12 @@ pub fn plan(layout: Layout) -> List<Record> {
   var waiting = divide(piece, first_level, layout.parts, blade)
   while waiting.pop() is some(strip) {
     invariant every later in waiting { later.is_workable(blade) }
-    invariant every later in waiting { later.level + later.most_strips() <= 3 * layout.parts.size }
+    invariant every later in waiting {
+      first_level <= later.level
+        and later.level + later.most_strips() < first_level + 3 * layout.parts.size
+    }
+
+    invariant if first_level == 3 { sets_end_aside(records, layout) }
     decreases waiting.sum(later => later.most_strips())
 
     level = strip.level

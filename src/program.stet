@@ -64,6 +64,12 @@ pub fn make(layout: Layout) -> Program {
     }
   }
 
+  // A kept end reads back as one offcut, which the blade never touches.
+  claim if succeeds and kept_end(layout) is some(end) {
+    result.cutting.offcuts.has(end)
+      and every pass in result.cutting.passes { are_apart(pass.cut.kerf, end) }
+  }
+
   // The old writer is always asked, and any file that it gives is the one that's used.
   claim if succeeds { Legacy.write_rows(layout) called }
   claim if succeeds {
