@@ -181,6 +181,8 @@ fn narrow(group: [Part], blade: Extent) -> List<Part> {
   var knot = copy group, suspects = copy group, run = group.size
   while run > 1 {
     invariant is_among(suspects, group) and is_knot_among(knot, group, blade)
+
+    // The last round tries each suspect alone, so all that it leaves are needed.
     invariant run > 1 or (run == 1 and are_needed(suspects, suspects.size, blade))
 
     run = run.ceil_div(2)

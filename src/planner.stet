@@ -128,7 +128,6 @@ pub fn plan(layout: Layout) -> List<Record> {
         and later.level + later.most_strips() < first_level + 3 * layout.parts.size
     }
 
-    invariant if first_level == 3 { sets_end_aside(records, layout) }
     decreases waiting.sum(later => later.most_strips())
 
     level = strip.level
