@@ -179,6 +179,7 @@ And of `arrange`, for any list:
   exit code 4 and no file. The tests generate sheets of any size, and try every blade and every trim
   up to 50 mm.
 - The order of cuts among the parts, and that the sheet is ripped first if no end is chosen.
+- That the rule for keeping the end agrees with the old writer about which layouts are simple rows.
 - That a refusal lists every locked group of parts, and not just one.
 - The old C writer and reader, which run in a sandbox. The check believes the reader about what a
   file means, and the writer about which layouts are simple rows.
