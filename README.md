@@ -138,56 +138,58 @@ reader's account of it passes a check, and that the check ensures all of this:
 - If the old writer gives a file for this layout, the two files are the same, byte for byte.
 
 **Proved.** A layout *can be cut* if every part is inside the trim, none has its grain across the
-sheet's, and some order of edge-to-edge cuts separates them all without touching one. For any sheet,
-blade, trim and parts:
+sheet's, and some order of edge-to-edge cuts separates them all without touching one. An *obstacle*
+is a part, or a group of parts, that prevents this. For any sheet, blade, trim and parts:
 - Looking for obstacles and planning the cuts always ends, and doesn't crash, given enough memory.
-- A layout that can be cut gets a plan, whether or not its end is kept. Any other is refused with at
-  least one obstacle.
-- An end is chosen just when the rule above says so, and at just that size. The plan then begins with
-  the two strips that set it aside, and all the rest only divides the piece that holds the parts.
-- A refusal by `write` reports just the obstacles that were found in the layout, and exits with 1.
-  That code is never given for a layout that can be cut.
-- Every obstacle is real. A part that's named alone is outside the trimmed sheet or against its
-  grain. Parts that are named together can't be cut apart, and could be without any one of them.
-- Every part that's outside the trimmed sheet or against its grain is named.
-- An obstacle only names parts that were drawn, and none more often than it was drawn.
+- A layout that can be cut gets a plan of cuts, whether or not its end is kept. Any other is refused
+  with at least one obstacle.
+- `write` exits with 1 for that refusal, and never for a layout that can be cut.
+- The end is kept just when "Keeping the end of a sheet" says so, and at just that size. The plan then
+  cuts it off first, and after that only cuts the piece that holds the parts.
+- Every obstacle is real. A single part is outside the trimmed sheet or against its grain. A group
+  can't be cut apart, and could be without any one of its parts.
+- Every part that's outside the trimmed sheet or against its grain is found.
+- An obstacle only has parts that were drawn, and none more often than it was drawn.
 
 These are proved too:
-- A word is read as a measurement just when it follows the rule above, and then as exactly the size
-  that it gives.
+- A word is read as a measurement just when it follows the rule in "A layout", and then as exactly the
+  size that it gives.
+- When `write` succeeds without `--out`, its standard output is just the checked file.
 - `write` looks at the `--out` file before it saves, and doesn't save if it finds a regular file that
-  isn't empty and doesn't begin with `PANELSAW 1`. It looks once, before planning the cuts, so it
-  wouldn't notice a file that another program put there after that.
+  isn't empty and doesn't begin with `PANELSAW 1`.
 
 And of `arrange`, for any list:
 - The layouts have every piece exactly as many times as it was asked for, and nothing else. Each has
   its label and its size, with its grain along the side that was given.
 - Every layout is on the list's sheet, with its blade and trim, and can be cut.
-- The lines that don't fit are just those whose piece is too large or against the grain both ways.
-  Arranging is refused if there are any, and only then is the exit code 1.
-- Before it saves anything, it has looked at every name as `write` does, found nothing at the next
-  one, and finished checking programs. Here too it looks once, so don't run two jobs with one stem
-  at the same time.
-- All that it saves is a sheet's checked program under that sheet's number. It prints no layouts
-  unless saving has succeeded.
+- It finds that a piece doesn't fit just if it's too large or against the grain whichever way it lies.
+  The list is then refused, and only then is the exit code 1.
+- It saves only its sheets' checked programs, and does its checking before the first save.
+- It saves nothing until every file's name has passed `write`'s rule for `--out`, and it has found
+  nothing at the next name.
+
+Both commands look at a name once, before planning the cuts, and wouldn't notice a file that's put
+there afterwards. So don't run two jobs with the same `--out` at the same time.
 
 **Only tested.**
-- That each piece goes just where the rules say, which is compared with a slow model, and that a
-  printed layout reads back as the one that was arranged.
-- That `arrange --out` leaves no sheet unsaved.
+- That `arrange --out` saves every sheet under the right name, and that after a failed save it prints
+  no layouts and exits with 3.
+- That `arrange` puts each piece just where the rules say, which is compared with a slow model, and
+  that a printed layout reads back as the one that was arranged.
 - That a plan becomes a file that passes the check. If it didn't, a layout that can be cut would get
   exit code 4 and no file. The tests generate sheets of any size, and try every blade and every trim
   up to 50 mm.
-- The order of cuts among the parts, and that the sheet is ripped first if no end is chosen.
+- The order of cuts among the parts, and that the sheet is ripped first if its end isn't kept.
 - That the rule for keeping the end agrees with the old writer about which layouts are simple rows.
-- That a refusal lists every locked group of parts, and not just one.
+- That every locked group of parts is found, and not just one.
+- The reports: their wording and figures, and that a refusal prints every obstacle that was found, or
+  every piece that doesn't fit.
 - The old C writer and reader, which run in a sandbox. The check believes the reader about what a
   file means, and the writer about which layouts are simple rows.
 - The rest of reading a layout or a list, which includes its counts, putting each measurement in its
   place, and refusing a mistake with exit code 2. The other proofs start from what was read.
-- The wording and figures of the reports.
-- That `--out` saves the checked file whole or not at all, and how it treats links, devices and
-  pipes. Without `--out`, it's proved that a successful run prints just the checked file.
+- That `--out` saves the checked file whole or not at all, and how it treats links, devices and pipes.
+- That the rest of the program, beyond finding obstacles and planning cuts, ends and doesn't crash.
 
 Nothing has been tried on a real saw, and there was no real saw file to compare with. Before a saw
 runs these files, compare FORMAT.md with one of the shop's own.
