@@ -461,6 +461,50 @@ test "pieces of one size go in the list's order, and on to a second sheet" with 
   })
 }
 
+const plain_board = "sheet 2440 1220 none\nblade 3.2\ntrim 10\n"
+
+test "shelves are turned if that saves a sheet" with scenarios {
+  expected = """
+    # Sheet 1 of 2
+    sheet 2440 1220 none
+    blade 3.2
+    trim 10
+    part 10 10 600 1200 none Shelf
+    part 613.2 10 600 1200 none Shelf
+    part 1216.4 10 600 1200 none Shelf
+    part 1819.6 10 600 1200 none Shelf
+
+    # Sheet 2 of 2
+    sheet 2440 1220 none
+    blade 3.2
+    trim 10
+    part 10 10 600 1200 none Shelf
+
+    """
+  with_tool(() => {
+    expect run_command("arrange -", input: "{plain_board}need 5 1200 600 none Shelf\n")
+      == CommandResult { stdout: expected, stderr: "2 sheets, 5 pieces.\n" }
+    expect run_command("arrange -", input: "{plain_board}need 40 1200 600 none Shelf\n").stderr
+      == "10 sheets, 40 pieces.\n"
+  })
+}
+
+test "shelves lie along the sheet if turning them saves nothing" with scenarios {
+  expected = """
+    # Sheet 1 of 1
+    sheet 2440 1220 none
+    blade 3.2
+    trim 10
+    part 10 10 1200 600 none Shelf
+    part 1213.2 10 1200 600 none Shelf
+
+    """
+  with_tool(() => {
+    expect run_command("arrange -", input: "{plain_board}need 2 600 1200 none Shelf\n")
+      == CommandResult { stdout: expected, stderr: "1 sheet, 2 pieces.\n" }
+  })
+}
+
 const plywood = "sheet 2440 1220 x\nblade 3.2\ntrim 10\n"
 const oversized = "{plywood}need 1 2420 1200 x Whole\nneed 2 1200.1 600 y Top\n"
 
@@ -566,6 +610,45 @@ test "arrange --out prints the same, and saves a saw file for each sheet" with s
     expect arrange_job(two_sheet_list)
       == CommandResult { stdout: two_sheets, stderr: "2 sheets, 5 pieces.\n" }
     expect run_command("read job-2.saw") == CommandResult { stdout: expected }
+  })
+}
+
+test "the try that's kept decides what's saved, and which names are checked" with scenarios {
+  list =
+    "{plain_board}need 1 1300 300 none Plinth\nneed 2 700 500 y Door\nneed 5 1200 600 x Shelf\n"
+  expected = """
+    # Sheet 1 of 2
+    sheet 2440 1220 none
+    blade 3.2
+    trim 10
+    part 10 10 600 1200 y Shelf
+    part 613.2 10 600 1200 y Shelf
+    part 1216.4 10 600 1200 y Shelf
+    part 1819.6 10 600 1200 y Shelf
+
+    # Sheet 2 of 2
+    sheet 2440 1220 none
+    blade 3.2
+    trim 10
+    part 10 10 600 1200 y Shelf
+    part 613.2 10 500 700 x Door
+    part 1116.4 10 500 700 x Door
+    part 613.2 713.2 1300 300 none Plinth
+
+    """
+  with_tool(() => {
+    for name in ["job-03.saw", "job-b-3.saw", "job-0.saw", "job-3.saw.bak"] {
+      write_file(name, two_sides_file)
+    }
+
+    expect arrange_job(list) == CommandResult { stdout: expected, stderr: "2 sheets, 8 pieces.\n" }
+    for index, text in sheets_in(expected) {
+      expect read_file("job-{index + 1}.saw") == run_command("write -", input: text).stdout
+    }
+
+    expect read_file("job-3.saw") is none
+    write_file("job-3.saw", two_sides_file)
+    expect_job_refused(list, 2, "job-3.saw {left_over}")
   })
 }
 
