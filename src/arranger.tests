@@ -34,6 +34,27 @@ test "any pieces are refused or placed as in the model" (sheet: Sheet, pieces: L
   if misfits.is_empty() { expect arrange(list) == model.arranged(list) }
 }
 
+// How many sheets it takes to cut them in plain rows and columns, all lying this way.
+fn sheets_in_a_grid(count: Count, way: Piece, sheet: Sheet) -> Int {
+  columns = (sheet.length - 2 * sheet.trim + sheet.blade) / (way.length + sheet.blade)
+  rows = (sheet.width - 2 * sheet.trim + sheet.blade) / (way.width + sheet.blade)
+  count.ceil_div(columns * rows)
+}
+
+test "pieces of one size never take more sheets than a grid, either way round" (
+  seed: u64,
+  sheet: Sheet?,
+) {
+  list = random_list(seed, sheet)
+  for listed in list.needs {
+    count = 10 * listed.count
+    layouts = arrange(CutList { sheet: list.sheet, needs: [Need { ..listed, count }] })
+    for way in model.ways_of(listed.piece, list.sheet) {
+      expect layouts.size <= sheets_in_a_grid(count, way, list.sheet)
+    }
+  }
+}
+
 // What a piece is once it's off the saw, however it lay.
 fn as_sawn(piece: Piece) -> Text {
   Piece { label, length, width, grain } = piece

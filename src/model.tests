@@ -71,18 +71,16 @@ fn part_at(way: Piece, x: Int, y: Int) -> Part {
   Part { label: way.label, rect, grain: way.grain }
 }
 
-// A piece's allowed ways, beginning with its first.
+// A piece's allowed ways, beginning with the one that's as listed.
 pub fn ways_of(piece: Piece, sheet: Sheet) -> List<Piece> {
   var turned = Piece { ..piece, length: piece.width, width: piece.length }
   if piece.grain == :x { turned.grain = :y }
   if piece.grain == :y { turned.grain = :x }
 
-  allowed = [piece, turned].filter(way => {
+  [piece, turned].filter(way => {
     part = part_at(way, sheet.trim, sheet.trim)
     is_in_bounds(part, sheet) and suits_the_grain(part, sheet)
   })
-
-  allowed.sorted_by(way => -way.length)
 }
 
 // A side may be 0 or less, and then the space holds nothing.
@@ -90,9 +88,13 @@ data Space { sheet: Int, x: Int, y: Int, length: Int, width: Int }
 
 fn Space.holds(self, way: Piece) -> Bool { way.length <= @length and way.width <= @width }
 
-pub fn arranged(list: CutList) -> List<Layout> {
+// A piece's first way is the one that ranks lowest.
+fn one_try(list: CutList, rank: fn(Piece) -> Int) -> List<Layout> {
   Sheet { length, width, blade, trim, .. } = list.sheet
-  pieces = list.needs.flat_map(need => List.filled(need.count, ways_of(need.piece, list.sheet)))
+  pieces = list.needs.flat_map(need => {
+    List.filled(need.count, ways_of(need.piece, list.sheet).sorted_by(way => rank(way)))
+  })
+
   var layouts = List<Layout>(), spaces = List<Space>()
   for ways in pieces.sorted_by(each => -each[0].length).sorted_by(each => -each[0].width) {
     var roomy = spaces.filter(space => ways.any(way => space.holds(way)))
@@ -130,4 +132,9 @@ pub fn arranged(list: CutList) -> List<Layout> {
   }
 
   layouts
+}
+
+pub fn arranged(list: CutList) -> List<Layout> {
+  tries = [one_try(list, way => -way.length), one_try(list, way => way.length)]
+  tries.sorted_by(layouts => layouts.size)[0]
 }
