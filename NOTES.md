@@ -24,6 +24,8 @@
 11. Every arranged sheet can be cut.
 12. An end that's cut off first is never cut again, and reads back as one offcut.
 13. Keeping the end never changes a part, or whether my layout is accepted.
+14. No list takes more sheets than its first try does, and one that takes as many is arranged as in
+    that try.
 
 ## Other rules that a user would notice
 - A measurement that's finer than 0.1 mm is refused, and never rounded. Enter a 3.175 blade as 3.2.
@@ -48,8 +50,8 @@
 - `--out /dev/stdout` that leads to a regular file counts as that file, as does /dev/stderr. So it's
   refused even with `>> log`, if the log holds other text.
 - `arrange` may lay a piece as listed or turned, if that way fits inside the trim and its grain
-  doesn't cross the sheet's. Its first way is the allowed one that's longer along x, or as listed in
-  a tie.
+  doesn't cross the sheet's. Its first way is the allowed one that's longer along x in the first try,
+  and shorter along x in the second. In a tie it's as listed. The next three rules go for both tries.
 - Pieces are taken by their first ways: widest along y, then longest, then in the list's order.
 - Each goes in the smallest space by area, on any sheet so far, that holds it in an allowed way. Ties
   go to the earlier sheet, then lower y, then lower x. If there's none, a sheet is begun, whose one

@@ -95,7 +95,11 @@ piece's length), `y` (along its width) or `none`. examples/kitchen.txt asks for 
     need 4 564 100 none Rail
 
 `arrange` places the widest pieces first, each in the smallest space that holds it, and may turn
-them. NOTES.md has the exact rules. It doesn't search, so **another arrangement may use fewer sheets.**
+them. It arranges every list twice. In the first try, each piece's *first way* is the allowed one
+that's longer along x. In the second it's the shorter, and in a tie it's as listed. The first ways
+decide the order of the pieces, and each lies in its first way if its space allows. The second try
+is kept only if it uses fewer sheets, and only the try that's kept is printed and saved. NOTES.md has
+the exact rules. It searches no further, so **another arrangement may use fewer sheets.**
 
     tmp/main arrange examples/kitchen.txt --out tmp/kitchen
     tmp/main read tmp/kitchen-1.saw
@@ -174,8 +178,9 @@ there afterwards. So don't run two jobs with the same `--out` at the same time.
 **Only tested.**
 - That `arrange --out` saves every sheet under the right name, and that after a failed save it prints
   no layouts and exits with 3.
-- That `arrange` puts each piece just where the rules say, which is compared with a slow model, and
-  that a printed layout reads back as the one that was arranged.
+- That `arrange` puts each piece just where the rules say and keeps the right try, which is compared
+  with a slow model, and that a printed layout reads back as the one that was arranged.
+- That pieces of one size take no more sheets than a plain grid of them would, either way round.
 - That a plan becomes a file that passes the check. If it didn't, a layout that can be cut would get
   exit code 4 and no file. The tests generate sheets of any size, and try every blade and every trim
   up to 50 mm.

@@ -12,6 +12,9 @@ pub data Misfits { needs: List<Need> }
 // The ways in which a piece is allowed to lie.
 data Ways { first: Piece, second: Piece? }
 
+// Whether a try takes as a piece's first way the one that's longer along x, or the shorter.
+type Preference = longer | shorter
+
 data Batch { count: Count, ways: Ways }
 
 // One space of one sheet, by their indexes.
@@ -35,12 +38,17 @@ spec fn Ways.are_allowed(self, sheet: Sheet) -> Bool {
     and if @second is some(second) { is_allowed(second, sheet) and is_same_piece(@first, second) }
 }
 
-fn allowed_ways(piece: Piece, sheet: Sheet) -> Ways? {
-  var longer = piece, shorter = turned(piece)
-  if piece.length < piece.width { swap(edit longer, edit shorter) }
+fn allowed_ways(piece: Piece, sheet: Sheet, preference: Preference) -> Ways? {
+  is_better_turned = match preference {
+    :longer => piece.width > piece.length
+    :shorter => piece.width < piece.length
+  }
 
-  second = if is_allowed(shorter, sheet) { some(shorter) } else { none }
-  if is_allowed(longer, sheet) { return Ways { first: longer, second } }
+  var preferred = piece, other = turned(piece)
+  if is_better_turned { swap(edit preferred, edit other) }
+
+  second = if is_allowed(other, sheet) { some(other) } else { none }
+  if is_allowed(preferred, sheet) { return Ways { first: preferred, second } }
   Ways { first: try second, second: none }
 }
 
@@ -70,7 +78,7 @@ spec fn times_batched(piece: Piece, batches: [Batch]) -> Int {
   batches.sum(batch => if is_same_piece(batch.ways.first, piece) { batch.count } else { 0 })
 }
 
-fn in_placing_order(list: CutList) -> List<Batch> {
+fn in_placing_order(list: CutList, preference: Preference) -> List<Batch> {
   claim succeeds == misfits_of(list).is_empty()
   claim if fails Misfits(refusal) { refusal.needs == misfits_of(list) }
   claim if succeeds {
@@ -91,7 +99,7 @@ fn in_placing_order(list: CutList) -> List<Batch> {
       }
     }
 
-    if allowed_ways(need.piece, list.sheet) is some(ways) {
+    if allowed_ways(need.piece, list.sheet, preference) is some(ways) {
       batches.push(Batch { count: need.count, ways })
     } else {
       misfits.push(need)
@@ -146,6 +154,32 @@ fn add_piece(edit packings: List<Packing>, ways: Ways, sheet: Sheet) {
   packing.place(ways.way_in(packing.spaces[spot.space]), spot.space)
 }
 
+fn pack(batches: [Batch], sheet: Sheet) -> List<Layout> {
+  proved require every batch in batches { batch.ways.are_allowed(sheet) }
+  claim every layout in result { layout.sheet == sheet and is_cuttable(layout) }
+  claim every piece: Piece {
+    result.sum(layout => times_placed(piece, layout.parts)) == times_batched(piece, batches)
+  }
+
+  var packings = List<Packing>()
+  for index, batch in batches {
+    invariant every piece: Piece {
+      times_packed(piece, packings) == times_batched(piece, batches[..index])
+    }
+
+    for added in 0..batch.count {
+      invariant every piece: Piece {
+        extra = if is_same_piece(batch.ways.first, piece) { added } else { 0 }
+        times_packed(piece, packings) == times_batched(piece, batches[..index]) + extra
+      }
+
+      add_piece(edit packings, batch.ways, sheet)
+    }
+  }
+
+  packings.map(packing => packing.layout())
+}
+
 pub fn arrange(list: CutList) -> List<Layout> {
   // Every sheet is the one that the list describes, and can be cut.
   claim if succeeds {
@@ -163,22 +197,7 @@ pub fn arrange(list: CutList) -> List<Layout> {
   claim succeeds == misfits_of(list).is_empty()
   claim if fails Misfits(refusal) { refusal.needs == misfits_of(list) }
 
-  batches = in_placing_order(list)
-  var packings = List<Packing>()
-  for index, batch in batches {
-    invariant every piece: Piece {
-      times_packed(piece, packings) == times_batched(piece, batches[..index])
-    }
-
-    for added in 0..batch.count {
-      invariant every piece: Piece {
-        extra = if is_same_piece(batch.ways.first, piece) { added } else { 0 }
-        times_packed(piece, packings) == times_batched(piece, batches[..index]) + extra
-      }
-
-      add_piece(edit packings, batch.ways, list.sheet)
-    }
-  }
-
-  packings.map(packing => packing.layout())
+  first_try = pack(in_placing_order(list, :longer), list.sheet)
+  second_try = pack(in_placing_order(list, :shorter), list.sheet)
+  if second_try.size < first_try.size { second_try } else { first_try }
 }
