@@ -687,6 +687,17 @@ test "nothing is saved while a file is left from a longer job" with scenarios {
   })
 }
 
+test "the last sheets of an old job are noticed after its first ones are removed" with scenarios {
+  with_tool(() => {
+    for name in ["job-10.saw", "job-4.saw", "job-5.saw"] { write_file(name, two_sides_file) }
+    expect_job_refused(
+      "sheet 1000 600 x\nblade 3\ntrim 0\nneed 2 1000 500 x New side\n",
+      2,
+      "job-4.saw {left_over}",
+    )
+  })
+}
+
 test "anything at the next name counts as left over" with scenarios {
   kind = each("empty file", "folder", "broken link")
   with_tool(() => {
