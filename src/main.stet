@@ -229,9 +229,19 @@ spec fn were_names_checked(stem: cli.File, sheet_count: Size) -> Bool {
   every index in 0..sheet_count { refuse_to_replace(sheet_path(stem, index + 1)) returned _ }
 }
 
+// Nothing was there, or nothing could be, as when the name is too long.
+spec fn was_free(path: Path) -> Bool {
+  io.exists(path) returned false
+    or any io.exists(asked) failed e { asked == path and e.reason is :invalid }
+}
+
+spec fn were_later_names_free(stem: cli.File, sheet_count: Size) -> Bool {
+  every number in sheet_count + 1..=10_001 { was_free(sheet_path(stem, number)) }
+}
+
 fn check_names(stem: cli.File, sheet_count: Size) {
   claim if succeeds { were_names_checked(stem, sheet_count) }
-  claim if succeeds { io.exists(sheet_path(stem, sheet_count + 1)) returned false }
+  claim if succeeds { were_later_names_free(stem, sheet_count) }
 
   for index in 0..sheet_count {
     path = sheet_path(stem, index + 1)

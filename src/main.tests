@@ -698,16 +698,43 @@ test "the last sheets of an old job are noticed after its first ones are removed
   })
 }
 
-test "anything at the next name counts as left over" with scenarios {
+test "anything at the next name, or a later one, counts as left over" with scenarios {
   kind = each("empty file", "folder", "broken link")
+  name = each("job-2.saw", "job-3.saw", "job-10001.saw")
   with_tool(() => {
     match kind {
-      "empty file" => write_file("job-2.saw", "")
-      "folder" => io.make_folders("job-2.saw")
-      else => file_details.make_symlink("job-1.saw", "job-2.saw")
+      "empty file" => write_file(name, "")
+      "folder" => io.make_folders(system.any_path(name))
+      else => file_details.make_symlink("job-1.saw", system.any_path(name))
     }
 
-    expect_job_refused(one_sheet_list, 2, "job-2.saw {left_over}")
+    expect_job_refused(one_sheet_list, 2, "{name} {left_over}")
+  })
+}
+
+type SheetNumber = Int where 1 <= it <= 10_001
+
+test "whatever remains of an old job is replaced, or its lowest later name is reported" (
+  remaining: List<SheetNumber>,
+) with scenarios {
+  with_tool(() => {
+    for number in remaining { write_file("job-{number}.saw", two_sides_file) }
+    if remaining.filter(number => number > 2).min() is some(lowest) {
+      expect_job_refused(two_sheet_list, 2, "job-{lowest}.saw {left_over}")
+    } else {
+      expect arrange_job(two_sheet_list).exit_code == 0
+      expect all_files().values().sorted()
+        == two_sheet_files().map(file => copy file.bytes).sorted()
+    }
+  })
+}
+
+test "names that aren't in the series are left alone" with scenarios {
+  names = ["job-04.saw", "job-b-4.saw", "job-+4.saw", "job-4.SAW", "ajob-4.saw", "job-10002.saw"]
+  with_tool(() => {
+    for name in names { write_file(name, two_sides_file) }
+    expect arrange_job(two_sheet_list).exit_code == 0
+    for name in names { expect read_file(name) == two_sides_file }
   })
 }
 

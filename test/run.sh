@@ -106,6 +106,12 @@ expect_exit 3 "$PROGRAM" arrange list.txt --out saw/job
 expect_text err saw/job-3.saw
 test ! -s out
 
+# From number 10 on, this stem's names are too long for a file, so none of them is left over.
+long_stem=$(printf '%0249d' 0)
+expect_exit 0 "$PROGRAM" arrange list.txt --out "$long_stem"
+: > "$long_stem-9.saw"
+expect_exit 2 "$PROGRAM" arrange list.txt --out "$long_stem"
+
 expect_exit 2 "$PROGRAM" read missing
 expect_text err 'no such file or folder'
 
