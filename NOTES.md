@@ -26,6 +26,8 @@
 13. Keeping the end never changes a part, or whether my layout is accepted.
 14. No list takes more sheets than its first try does, and one that takes as many is arranged as in
     that try.
+15. If `arrange --out` succeeds, no later name in its series is left from another job. If it refuses a
+    name, no file has changed.
 
 ## Other rules that a user would notice
 - A measurement that's finer than 0.1 mm is refused, and never rounded. Enter a 3.175 blade as 3.2.
@@ -62,6 +64,7 @@
 - A list of more than 10,000 pieces is a mistake at the line that takes it over.
 - `arrange` reports mistakes first, then pieces that don't fit, then each `--out` name in turn, and
   then a file left from a longer job. A refusal prints no layouts and changes no file.
-- Anything at the next name in the series counts as left from a longer job, even an empty file, a
-  folder or a broken link. For a list with no pieces, that name is STEM-1.saw.
+- Anything at a later name in the series, up to STEM-10001.saw, counts as left from a longer job, even
+  an empty file, a folder or a broken link. For a list with no pieces, those names start at STEM-1.saw.
+  A name that's too long to exist counts as free.
 - If links lead two of a job's names to one file, the second save fails with exit code 3.

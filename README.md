@@ -123,9 +123,10 @@ If a piece is too large or against the grain whichever way it lies, the list is 
 such as `Top doesn't fit: 1200.1 x 600, grain y` for each.
 
 `--out tmp/kitchen` also saves tmp/kitchen-1.saw, tmp/kitchen-2.saw and so on, each just as `write`
-would. Nothing is saved unless every name passes `write`'s rule for `--out`. Nor is it if the next
-name, here tmp/kitchen-3.saw, is left from a longer job, since somebody might cut it. That's exit
-code 2: remove it and any after it.
+would. Nothing is saved unless every name passes `write`'s rule for `--out`. Nor is it if anything
+is at a later name, here tmp/kitchen-3.saw to tmp/kitchen-10001.saw. That counts as left from a longer
+job, since somebody might cut it. The exit code is 2, and the lowest is named: remove it and any after
+it. Only names that are spelt this way count, so kitchen-04.saw and kitchen-b-4.saw don't.
 
 **If saving fails part way, the files may be a mix of the old job and the new.** Each is whole, and
 nothing in it says which job it's from. `arrange` then names the file, prints no layouts and exits
@@ -170,7 +171,7 @@ And of `arrange`, for any list:
   The list is then refused, and only then is the exit code 1.
 - It saves only its sheets' checked programs, and does its checking before the first save.
 - It saves nothing until every file's name has passed `write`'s rule for `--out`, and it has found
-  nothing at the next name.
+  nothing at any later name up to number 10001. A name that the system calls invalid counts as free.
 
 Both commands look at a name once, before planning the cuts, and wouldn't notice a file that's put
 there afterwards. So don't run two jobs with the same `--out` at the same time.
@@ -178,6 +179,7 @@ there afterwards. So don't run two jobs with the same `--out` at the same time.
 **Only tested.**
 - That `arrange --out` saves every sheet under the right name, and that after a failed save it prints
   no layouts and exits with 3.
+- That a refusal of a later name has exit code 2, and names the lowest.
 - That `arrange` puts each piece just where the rules say and keeps the right try, which is compared
   with a slow model, and that a printed layout reads back as the one that was arranged.
 - That pieces of one size take no more sheets than a plain grid of them would, either way round.

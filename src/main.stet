@@ -6,7 +6,7 @@ import io
 import system
 import ./arranger
 import ./cutting
-import ./layout { CutList, Layout }
+import ./layout { CutList, Layout, max_pieces }
 import ./layout_file
 import ./legacy { Legacy }
 import ./obstacles { is_cuttable }
@@ -44,6 +44,9 @@ table Trouble  | exit_code: u8 {
 
 type Failure { trouble: Trouble, message: Text }
 
+// A job's names are looked at as far as this number. Only a simulation passes a smaller one.
+const last_sheet_number = max_pieces + 1
+
 spec fn was_checked(file: Str, drawn: Layout) -> Bool {
   any program.make(layout) returned made { layout == drawn and made.file == file }
 }
@@ -57,6 +60,7 @@ claim before deliver(file, _) {
 }
 
 claim before deliver(_, target) { refuse_to_replace(target) returned _ }
+claim before check_names(_, _, last_number) { last_number == 10_001 }
 claim never uses files except [files.read, deliver]
 claim never uses Stdout except [deliver, list_cuts, print_layouts, cli.read, cli.report]
 
@@ -235,27 +239,34 @@ spec fn was_free(path: Path) -> Bool {
     or any io.exists(asked) failed e { asked == path and e.reason is :invalid }
 }
 
-spec fn were_later_names_free(stem: cli.File, sheet_count: Size) -> Bool {
-  every number in sheet_count + 1..=10_001 { was_free(sheet_path(stem, number)) }
+spec fn were_later_names_free(stem: cli.File, sheet_count: Size, last_number: Size) -> Bool {
+  every number in sheet_count + 1..=last_number { was_free(sheet_path(stem, number)) }
 }
 
-fn check_names(stem: cli.File, sheet_count: Size) {
+fn refuse_left_over(path: Path) {
+  is_taken = io.exists(path) catch e {
+    if e.reason is :invalid { return }  // More digits can make a name too long to exist.
+    fail lost_output(e)
+  }
+
+  if is_taken {
+    fail Failure {
+      trouble: :bad_input,
+      message: "{path.display()} is left from a longer job: remove it and any after it",
+    }
+  }
+}
+
+fn check_names(stem: cli.File, sheet_count: Size, last_number: Size) {
   claim if succeeds { were_names_checked(stem, sheet_count) }
-  claim if succeeds { were_later_names_free(stem, sheet_count) }
+  claim if succeeds { were_later_names_free(stem, sheet_count, last_number) }
 
   for index in 0..sheet_count {
     path = sheet_path(stem, index + 1)
     refuse_to_replace(path) catch e { fail e.naming(path) }
   }
 
-  next = sheet_path(stem, sheet_count + 1)
-  is_left_over = io.exists(next) catch e { fail lost_output(e) }
-  if is_left_over {
-    fail Failure {
-      trouble: :bad_input,
-      message: "{next.display()} is left from a longer job: remove it and any after it",
-    }
-  }
+  for number in sheet_count + 1..=last_number { refuse_left_over(sheet_path(stem, number)) }
 }
 
 // The device and inode of the regular file that a path leads to.
@@ -275,10 +286,11 @@ fn save_sheet(file: Str, path: Path, edit saved: Set<(Int, Int)>) {
 }
 
 // Every name and every program is checked before the first file is changed.
-fn save_programs(layouts: [Layout], stem: cli.File) {
+fn save_programs(layouts: [Layout], stem: cli.File, last_number: Size) {
   proved require every layout in layouts { is_cuttable(layout) }
   claim never fails Failure { trouble: :obstructed, .. }
-  claim before deliver(_, _) { check_names(stem, layouts.size) returned _ }
+  claim before deliver(_, _) { check_names(stem, layouts.size, last_number) returned _ }
+  claim if succeeds { check_names(stem, layouts.size, last_number) returned _ }
   claim before program.make(_) { deliver never called }
 
   // Each sheet's program is saved under that sheet's number, and nowhere else.
@@ -288,7 +300,7 @@ fn save_programs(layouts: [Layout], stem: cli.File) {
     }
   }
 
-  check_names(stem, layouts.size)
+  check_names(stem, layouts.size, last_number)
   var files = List<Text>()
   for index, layout in layouts {
     invariant files.size == index and every done, file in files { was_checked(file, layouts[done]) }
@@ -303,7 +315,7 @@ fn save_programs(layouts: [Layout], stem: cli.File) {
   }
 }
 
-fn arrange_list(input: cli.FileOrDash, out: cli.File?) {
+fn arrange_list(input: cli.FileOrDash, out: cli.File?, last_number: Size) {
   // What's printed and saved is the arrangement of the list that was read.
   claim before make_layouts(list) { read_list(input) returned list }
   claim before save_programs(layouts, stem) { out == stem and make_layouts returned layouts }
@@ -314,8 +326,17 @@ fn arrange_list(input: cli.FileOrDash, out: cli.File?) {
   claim never uses Stdout except [save_programs, print_layouts]
   claim never uses files except [read_list, save_programs]
 
+  // A refusal is passed on as one, and only a piece that doesn't fit causes one.
+  claim if make_layouts failed _ or make_program failed Failure { trouble: :obstructed, .. } {
+    fails Failure { trouble: :obstructed, .. }
+  }
+
+  claim if fails Failure { trouble: :obstructed, .. } {
+    any read_list(_) returned list { not arranger.misfits_of(list).is_empty() }
+  }
+
   layouts = make_layouts(read_list(input))
-  if out is some(stem) { save_programs(layouts, stem) }
+  if out is some(stem) { save_programs(layouts, stem, last_number) }
   print_layouts(layouts)
 }
 
@@ -333,7 +354,7 @@ fn list_cuts(file: cli.FileOrDash) {
   print(report.cut_list(replayed))
 }
 
-fn run(command: Command) {
+fn run(command: Command, last_number: Size = last_sheet_number) {
   // Asked to write, it does that once, and nothing else.
   claim if command is :write(layout, options) {
     list_cuts never called
@@ -343,10 +364,14 @@ fn run(command: Command) {
   }
 
   match command {
-    :arrange(list, options) => arrange_list(list, options.out)
+    :arrange(list, options) => arrange_list(list, options.out, last_number)
     :write(layout, options) => write_program(layout, options.out)
     :read(file) => list_cuts(file)
   }
+}
+
+fn Failure.report(self) -> u8 {
+  io.report(@trouble.exit_code, "panelsaw: {system.unquoted_line(@message)}")
 }
 
 fn main() -> u8 {
@@ -370,9 +395,6 @@ fn main() -> u8 {
   claim cli.report never called or run never called
 
   options = cli.read<Options>("panelsaw") catch e { return cli.report(e) }
-  run(options.command) catch e {
-    return io.report(e.trouble.exit_code, "panelsaw: {system.unquoted_line(e.message)}")
-  }
-
+  run(options.command) catch e { return e.report() }
   0
 }

@@ -790,9 +790,16 @@ test "if saving fails part way, the file is named and no layouts are printed" wi
   })
 }
 
+// A simulation only puts faults in its first 10,000 calls, which main spends on the later names.
+fn main_with_short_series() -> u8 {
+  options = cli.read<Options>("panelsaw") catch e { return cli.report(e) }
+  run(options.command, last_number: 4) catch e { return e.report() }
+  0
+}
+
 test "whatever fails, each of a job's files is the old one or the whole new one" with scenarios {
   new_files = two_sheet_files()
-  with_tool(() => {
+  scenarios.run(main_with_short_series, autostart: false, () => {
     write_file("job-1.saw", two_sides_file)
     write_file("job-2.saw", two_sides_file)
     outcome = simulate(() => arrange_job(two_sheet_list))
