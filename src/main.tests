@@ -754,6 +754,19 @@ test "each name in turn has to be one that write would replace" with scenarios {
   })
 }
 
+test "a folder at the second name doesn't leave half a job" with scenarios {
+  with_tool(() => {
+    write_file("job-1.saw", two_sides_file)
+    write_file("job-2.saw/notes.txt", "notes\n")
+    write_file("job-3.saw", two_sides_file)
+    expect_job_refused(
+      "sheet 1000 600 x\nblade 3\ntrim 0\nneed 3 1000 500 x New side\n",
+      2,
+      "job-2.saw: {not_a_saw_file}",
+    )
+  })
+}
+
 test "mistakes are reported first, then pieces that don't fit, then names" with scenarios {
   misfit = "Top doesn't fit: 1200.1 x 600, grain y\npanelsaw: this list can't be arranged\n"
   with_tool(() => {
