@@ -146,16 +146,19 @@ spec fn is_expendable(contents: [u8]) -> Bool {
   contents.is_empty() or contents.starts_with("PANELSAW 1")
 }
 
+spec fn was_found(kind: system.FileKind) -> Bool {
+  any io.stat(_) returned stat { stat is some(found) and found.kind == kind }
+}
+
 // This goes by what the file holds, because a pipe doesn't say where its layout came from.
 fn refuse_to_replace(out: Path?) {
   claim never uses files except [files.read]
   claim if succeeds and out is some(target) { io.stat(target) returned _ }
 
-  // It stops at any regular file that's worth keeping, and otherwise only if it couldn't look.
+  // It stops at a folder or a file that's worth keeping, and otherwise only if it couldn't look.
   claim every contents: List<u8> {
     if out is some(target) and io.holds(target.display(), contents) {
-      is_precious = not is_expendable(contents)
-        and any io.stat(_) returned stat { stat is some(found) and found.kind is :file }
+      is_precious = was_found(:folder) or (was_found(:file) and not is_expendable(contents))
       if succeeds {
         not is_precious
       } else {

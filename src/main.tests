@@ -341,11 +341,14 @@ test "a saw file that was cut short gives way to one that reads back" with scena
 }
 
 test "a wrong --out is reported after a mistake in the text, and before obstacles" with scenarios {
+  out = each("cuts.csv", "folder", "folder/", "link", ".")
   with_tool(() => {
     write_file("cuts.csv", cut_list)
-    expect run_command("write - --out cuts.csv", input: shelf.replace("600", "1.200"))
+    io.make_folders("folder")
+    file_details.make_symlink("folder", "link")
+    expect run_command("write - --out {out}", input: shelf.replace("600", "1.200"))
       == refused(2, "-:4: {bad_measurement}")
-    expect run_command("write - --out cuts.csv", input: shelf.replace("x Shelf", "y Shelf"))
+    expect run_command("write - --out {out}", input: shelf.replace("x Shelf", "y Shelf"))
       == refused(2, not_a_saw_file)
     expect read_file("cuts.csv") == cut_list
   })
@@ -764,6 +767,45 @@ test "a folder at the second name doesn't leave half a job" with scenarios {
       2,
       "job-2.saw: {not_a_saw_file}",
     )
+  })
+}
+
+type Occupant = nothing | saw_file | notes | folder
+
+data Name { occupant: Occupant, is_link: Bool }
+
+fn Name.set_up(self, name: Str) {
+  place = if @is_link { "behind-{name}" } else { name }
+  if @is_link {
+    file_details.make_symlink(system.any_path(place), system.any_path(name))
+  }
+
+  match @occupant {
+    :nothing => {}
+    :saw_file => write_file(place, two_sides_file)
+    :notes => write_file(place, cut_list)
+    :folder => io.make_folders(system.any_path(place))
+  }
+}
+
+test "whatever is at a job's names, it's all saved or the first that's wrong is refused" (
+  names: [Name; 2],
+  is_left_over: Bool,
+) with scenarios {
+  with_tool(() => {
+    for index, name in names { name.set_up("job-{index + 1}.saw") }
+    if is_left_over { write_file("job-3.saw", two_sides_file) }
+
+    if names.find_where(name => name.occupant is :notes | :folder) is some(index) {
+      expect_job_refused(two_sheet_list, 2, "job-{index + 1}.saw: {not_a_saw_file}")
+    } else if is_left_over {
+      expect_job_refused(two_sheet_list, 2, "job-3.saw {left_over}")
+    } else {
+      expect arrange_job(two_sheet_list).exit_code == 0
+      for index, file in two_sheet_files() {
+        expect io.read_text(system.any_path("job-{index + 1}.saw")) == file
+      }
+    }
   })
 }
 
