@@ -47,8 +47,8 @@
 - Parts may share a label. A layout with no parts gives a program that only trims the sheet.
 - `--out` replaces its file whole or not at all. If a layout is refused, an earlier file is left as
   it was.
-- A file that `--out` may not replace is reported after a mistake in the layout's text, and before
-  any obstacles.
+- A file or folder that `--out` may not replace is reported after a mistake in the layout's text, and
+  before any obstacles.
 - `--out /dev/stdout` that leads to a regular file counts as that file, as does /dev/stderr. So it's
   refused even with `>> log`, if the log holds other text.
 - `arrange` may lay a piece as listed or turned, if that way fits inside the trim and its grain

@@ -31,7 +31,7 @@ takes `-` for standard input. The last example is refused:
 
 `--out` only replaces a regular file if it's empty or begins with `PANELSAW 1`, even if the rest is
 damaged. Any other, also one behind a link, is left as it was, with exit code 2, or 3 if it can't be
-read to find out. New files, devices and pipes are simply written.
+read to find out. A folder is refused in the same way. New files, devices and pipes are simply written.
 
 **If a layout is refused, an earlier `--out` file still holds the earlier program.** Check that
 `write` succeeded before you take the file to the saw.
@@ -160,8 +160,8 @@ These are proved too:
 - A word is read as a measurement just when it follows the rule in "A layout", and then as exactly the
   size that it gives.
 - When `write` succeeds without `--out`, its standard output is just the checked file.
-- `write` looks at the `--out` file before it saves, and doesn't save if it finds a regular file that
-  isn't empty and doesn't begin with `PANELSAW 1`.
+- `write` looks at the `--out` file before it saves, and doesn't save if it finds a folder, or a regular
+  file that isn't empty and doesn't begin with `PANELSAW 1`.
 
 And of `arrange`, for any list:
 - The layouts have every piece exactly as many times as it was asked for, and nothing else. Each has

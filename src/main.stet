@@ -136,7 +136,7 @@ fn deliver(file: Str, out: Path?) {
 // Only a regular file is read, since a pipe or a terminal would wait for input.
 fn may_replace(path: Path) -> Bool {
   found = io.stat(path) else return true
-  if found.kind is not :file { return true }
+  if found.kind is not :file { return found.kind is not :folder }
 
   var file = io.reader(path)
   file.fill(writer.first_line.size) == 0 or file.buffered().starts_with(writer.first_line)

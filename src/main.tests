@@ -838,10 +838,11 @@ test "if a later sheet fails its check, not even the first is saved" with scenar
 
 test "if saving fails part way, the file is named and no layouts are printed" with scenarios {
   with_tool(() => {
-    io.make_folders("folder")
-    file_details.make_symlink("folder", "job-2.saw")
+    write_file("job-2.saw", two_sides_file)
+    file_details.chmod("job-2.saw", 0o400)
     expect arrange_job(two_sheet_list)
-      == refused(3, `job-2.saw: couldn't write the output: "folder": it's a folder`)
+      == refused(3, `job-2.saw: couldn't write the output: "job-2.saw": access is denied`)
+    expect read_file("job-1.saw") == two_sheet_files()[0]
   })
 }
 

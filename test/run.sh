@@ -102,6 +102,10 @@ expect_exit 2 "$PROGRAM" arrange list.txt --out "$PWD/saw/job"
 expect_text err "saw/job-2.saw: --out would replace a file that isn't a saw file"
 rm saw/job-2.saw
 ln -sf ../office saw/job-3.saw
+expect_exit 2 "$PROGRAM" arrange list.txt --out saw/job
+expect_text err "saw/job-3.saw: --out would replace a file that isn't a saw file"
+test ! -e saw/job-2.saw
+ln -sfn ../nowhere/a.saw saw/job-3.saw
 expect_exit 3 "$PROGRAM" arrange list.txt --out saw/job
 expect_text err saw/job-3.saw
 test ! -s out
