@@ -276,6 +276,15 @@ fn expect_kept(contents: [u8]) {
   expect read_file_bytes("mine") == contents
 }
 
+test "notes that begin with PANELSAW 10 are kept by both commands" with scenarios {
+  notes = "PANELSAW 10 service notes\nBlade changed.\n"
+  with_tool(() => {
+    expect_kept(notes)
+    write_file("job-1.saw", notes)
+    expect_job_refused(one_sheet_list, 2, "job-1.saw: {not_a_saw_file}")
+  })
+}
+
 test "a file is kept unless it's empty or begins as a saw file does" (contents: List<u8>)
     with scenarios {
   if contents.is_empty() or contents.starts_with("PANELSAW 1") { return }
