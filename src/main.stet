@@ -142,8 +142,12 @@ fn may_replace(path: Path) -> Bool {
   file.fill(writer.first_line.size) == 0 or file.buffered().starts_with(writer.first_line)
 }
 
+// It's empty, or its whole first line is a saw file's.
 spec fn is_expendable(contents: [u8]) -> Bool {
-  contents.is_empty() or contents.starts_with("PANELSAW 1")
+  contents.is_empty()
+    or contents == "PANELSAW 1".bytes
+    or contents.starts_with("PANELSAW 1\r")
+    or contents.starts_with("PANELSAW 1\n")
 }
 
 spec fn was_found(kind: system.FileKind) -> Bool {

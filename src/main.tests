@@ -287,7 +287,8 @@ test "notes that begin with PANELSAW 10 are kept by both commands" with scenario
 
 test "a file is kept unless it's empty or begins as a saw file does" (contents: List<u8>)
     with scenarios {
-  if contents.is_empty() or contents.starts_with("PANELSAW 1") { return }
+  first_line = contents.cut('\n').0.cut('\r').0
+  if contents.is_empty() or first_line == "PANELSAW 1".bytes { return }
   with_tool(() => {
     expect_kept(contents)
     expect_kept(concat([contents, two_sides_file]))
@@ -310,10 +311,28 @@ test "a file is kept if its first ten bytes are only nearly a saw file's" with s
   })
 }
 
+test "a file is kept if its first line goes on after PANELSAW 1, with any byte" with scenarios {
+  with_tool(() => {
+    for byte in 0..256 {
+      if u8(byte) is '\r' | '\n' { continue }
+      for rest in ["", two_sides_file[10..]] {
+        expect_kept(concat(["PANELSAW 1", [u8(byte)], rest]))
+      }
+    }
+  })
+}
+
 test "an empty file is replaced, and so is a saw file with any damage" (rest: List<u8>)
     with scenarios {
+  earlier_files = [
+    [],
+    concat(["PANELSAW 1"]),
+    concat(["PANELSAW 1\r", rest]),
+    concat(["PANELSAW 1\n", rest]),
+    concat([two_sides_file, two_sides_text]),
+  ]
   with_tool(() => {
-    for contents in [[], concat(["PANELSAW 1", rest]), concat([two_sides_file, two_sides_text])] {
+    for contents in earlier_files {
       write_file("a.saw", contents)
       expect run_command("write - -o a.saw", input: two_sides_text).exit_code == 0
       expect read_file("a.saw") == two_sides_file
