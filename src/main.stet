@@ -139,7 +139,9 @@ fn may_replace(path: Path) -> Bool {
   if found.kind is not :file { return found.kind is not :folder }
 
   var file = io.reader(path)
-  file.fill(writer.first_line.size) == 0 or file.buffered().starts_with(writer.first_line)
+  if file.fill(writer.first_line.size + 1) == 0 { return true }
+  rest = file.buffered().strip_prefix(writer.first_line) else return false
+  rest.is_empty() or rest[0] is '\r' | '\n'
 }
 
 // It's empty, or its whole first line is a saw file's.
