@@ -912,6 +912,18 @@ test "no sheet is saved over another through a link" with scenarios {
   })
 }
 
+test "a sheet can be thrown away through a link to /dev/null" with scenarios {
+  with_tool(() => {
+    file_details.make_symlink("/dev/null", "job-1.saw")
+    expect run_command("write - --out job-1.saw", input: two_sides_text)
+      == CommandResult { stderr: two_sides_summary }
+    expect arrange_job(two_sheet_list)
+      == CommandResult { stdout: two_sheets, stderr: "2 sheets, 5 pieces.\n" }
+    expect file_details.link_target("job-1.saw") == "/dev/null".bytes
+    expect read_file("job-2.saw") == two_sheet_files()[1]
+  })
+}
+
 test "names that were hard links to one file each get their own sheet" with scenarios {
   with_tool(() => {
     write_file("job-1.saw", two_sides_file)

@@ -63,6 +63,8 @@ expect_exit 0 timeout 60 "$PROGRAM" write sides.txt --out pipe
 wait
 cmp piped sides.saw
 expect_exit 0 "$PROGRAM" write sides.txt --out /dev/null
+expect_exit 0 "$PROGRAM" write sides.txt --out /dev/zero
+test ! -s out
 expect_exit 0 "$PROGRAM" write sides.txt --out /dev/stdout
 cmp out sides.saw
 timeout 60 "$PROGRAM" write sides.txt --out /dev/stdout 2> err | cmp - sides.saw
