@@ -160,6 +160,7 @@ spec fn was_found(kind: system.FileKind) -> Bool {
 fn refuse_to_replace(out: Path?) {
   claim never uses files except [files.read]
   claim if succeeds and out is some(target) { io.stat(target) returned _ }
+  claim if was_found(:block_device) { fails Failure { trouble: :lost_output, .. } }
 
   // It stops at a folder or a file that's worth keeping, and otherwise only if it couldn't look.
   claim every contents: List<u8> {

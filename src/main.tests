@@ -4,6 +4,8 @@ import server/scenarios {
   CommandResult, check_all_or_nothing, main_host, read_file, read_file_bytes, run_command,
   start_command, write_file,
 }
+import system { FakeDisk }
+import unix { FileControl, FileInfo }
 import ./samples {
   LineEnd, layout_text, list_text, nested_layout, random_list, row_layout, small_file, small_sheet,
   two_sides_file, two_sides_text,
@@ -922,6 +924,15 @@ test "a sheet can be thrown away through a link to /dev/null" with scenarios {
     expect file_details.link_target("job-1.saw") == "/dev/null".bytes
     expect read_file("job-2.saw") == two_sheet_files()[1]
   })
+}
+
+// The simulated disk has no block devices, so an empty file is passed off as one.
+test "a block device is refused as soon as its name is checked"
+    with Fs, Disk, FileInfo, FileControl = FakeDisk.new() {
+  Fs.files["disk"] = []
+  details = file_details.metadata("disk", follow: true) else panic("it was just made")
+  FileInfo.stat.answer_next(:ok(unix.Metadata { ..details, kind: :block_device }))
+  expect refuse_to_replace("disk") fails Failure { trouble: :lost_output, .. }
 }
 
 test "names that were hard links to one file each get their own sheet" with scenarios {

@@ -112,6 +112,27 @@ expect_exit 3 "$PROGRAM" arrange list.txt --out saw/job
 expect_text err saw/job-3.saw
 test ! -s out
 
+# However a device is named, only a failed write is an error, and a link stays a link.
+for device in null zero full; do
+  if [ "$device" = full ]; then wanted=3; else wanted=0; fi
+  mkdir "$device"
+  ln -s "/dev/$device" "$device/job-2.saw"
+  ln -s job-2.saw "$device/link"
+  for name in "/dev/$device" "/dev/../dev/$device" "$device/job-2.saw" "$device/link" /dev/fd/3; do
+    expect_exit "$wanted" "$PROGRAM" write sides.txt --out "$name" 3> "/dev/$device"
+    test ! -s out
+  done
+
+  expect_exit "$wanted" sh -c '"$PROGRAM" write sides.txt --out /dev/stdout > "$0"' "/dev/$device"
+  expect_exit "$wanted" "$PROGRAM" arrange list.txt --out "$device/job"
+  test -L "$device/job-2.saw"
+  cmp "$device/job-1.saw" piped
+  if [ "$wanted" = 0 ]; then cmp "$device/job-3.saw" piped; else expect_text err 'disk is full'; fi
+done
+
+expect_exit 3 sh -c '"$PROGRAM" write sides.txt --out /dev/stdout >&-'
+expect_text err '"standard output"'
+
 # From number 10 on, this stem's names are too long for a file, so none of them is left over.
 long_stem=$(printf '%0249d' 0)
 expect_exit 0 "$PROGRAM" arrange list.txt --out "$long_stem"
