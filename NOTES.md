@@ -49,6 +49,7 @@
   it was.
 - A file or folder that `--out` may not replace is reported after a mistake in the layout's text, and
   before any obstacles.
+- A block device is reported at that point too, with exit code 3, so no file of its job is changed.
 - `--out /dev/stdout` that leads to a regular file counts as that file, as does /dev/stderr. So it's
   refused even with `>> log`, if the log holds other text.
 - `arrange` may lay a piece as listed or turned, if that way fits inside the trim and its grain

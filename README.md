@@ -32,7 +32,8 @@ takes `-` for standard input. The last example is refused:
 `--out` only replaces a regular file if it's empty or its first line is just `PANELSAW 1`, followed by
 a CR, an LF or nothing more. The rest may be damaged. Any other file, also one behind a link, is left
 as it was, with exit code 2, or 3 if it can't be read to find out. A folder is refused in the same
-way. New files, devices and pipes are simply written.
+way. New files, devices and pipes are simply written, also through a link, so a link to /dev/null
+throws a sheet away. But a block device, such as a disk, is never written, and gives exit code 3.
 
 **If a layout is refused, an earlier `--out` file still holds the earlier program.** Check that
 `write` succeeded before you take the file to the saw.
@@ -162,7 +163,8 @@ These are proved too:
   size that it gives.
 - When `write` succeeds without `--out`, its standard output is just the checked file.
 - `write` looks at the `--out` file before it saves, and doesn't save if it finds a folder, or a regular
-  file that isn't empty and whose first line isn't just `PANELSAW 1`.
+  file that isn't empty and whose first line isn't just `PANELSAW 1`. Nor does it if it finds a block
+  device.
 
 And of `arrange`, for any list:
 - The layouts have every piece exactly as many times as it was asked for, and nothing else. Each has

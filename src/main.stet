@@ -2,6 +2,7 @@
 // panelsaw write LAYOUT [--out FILE]
 // panelsaw read FILE
 import cli
+import file_changes
 import io
 import system
 import ./arranger
@@ -124,18 +125,47 @@ fn make_program(layout: Layout) -> Program {
   }
 }
 
+spec fn was_found(kind: system.FileKind) -> Bool {
+  any io.stat(_) returned stat { stat is some(found) and found.kind == kind }
+}
+
+// Standard output is printed to, whatever it leads to.
+fn is_device(path: Path) -> Bool {
+  if path.display() is "/dev/stdout" | "/dev/fd/1" { return false }
+  io.stat(path)?.kind == :char_device
+}
+
+// `io.save_or_print` refuses most devices, and even /dev/null through a link.
+fn write_device(file: Str, path: Path) {
+  device = file_changes.create(path, durable: false)
+  device.add(file)
+  device.close()
+}
+
 fn deliver(file: Str, out: Path?) {
-  claim never uses files except [io.save_or_print]
+  claim never uses files except [io.stat, write_device, io.save_or_print]
   claim never uses Stdout except [io.save_or_print]
-  claim if succeeds { io.save_or_print returned _ }
+  claim if succeeds { write_device(file) returned _ or io.save_or_print returned _ }
   claim if succeeds and out is none { io.printed() == file.bytes }
 
-  io.save_or_print(out, add => add(file)) catch e { fail lost_output(e) }
+  // Only a character device is written in place, since a file would be emptied first.
+  claim before write_device(_, path) { out == path and was_found(:char_device) }
+
+  {
+    if out is some(path) and is_device(path) {
+      write_device(file, path)
+    } else {
+      io.save_or_print(out, add => add(file))
+    }
+  } catch e {
+    fail lost_output(e)
+  }
 }
 
 // Only a regular file is read, since a pipe or a terminal would wait for input.
 fn may_replace(path: Path) -> Bool {
   found = io.stat(path) else return true
+  if found.kind is :block_device { fail io.error(path, :not_file) }
   if found.kind is not :file { return found.kind is not :folder }
 
   var file = io.reader(path)
@@ -152,17 +182,13 @@ spec fn is_expendable(contents: [u8]) -> Bool {
     or contents.starts_with("PANELSAW 1\n")
 }
 
-spec fn was_found(kind: system.FileKind) -> Bool {
-  any io.stat(_) returned stat { stat is some(found) and found.kind == kind }
-}
-
 // This goes by what the file holds, because a pipe doesn't say where its layout came from.
 fn refuse_to_replace(out: Path?) {
   claim never uses files except [files.read]
   claim if succeeds and out is some(target) { io.stat(target) returned _ }
   claim if was_found(:block_device) { fails Failure { trouble: :lost_output, .. } }
 
-  // It stops at a folder or a file that's worth keeping, and otherwise only if it couldn't look.
+  // It stops at a folder or a file that's worth keeping, and otherwise only with exit code 3.
   claim every contents: List<u8> {
     if out is some(target) and io.holds(target.display(), contents) {
       is_precious = was_found(:folder) or (was_found(:file) and not is_expendable(contents))
