@@ -4,10 +4,6 @@
 - **No real saw file or old source came with the spec.** The file format, the old C writer and the
   old C reader were all written for this project. Before a real saw runs these files, compare
   FORMAT.md with one of the shop's own.
-- **Should simple rows keep their end too?** The ticket for keeping the end makes no exception for
-  them, but their files would no longer match the old writer's, and it doesn't lift rule 5. So rule 5
-  wins, and they're still ripped along the whole sheet. That includes many small jobs, such as a
-  single part, or a few of one width side by side.
 
 ## Rules that must always hold
 1. Every part comes off the saw exactly as I drew it: its size, its place and its grain direction.

@@ -35,6 +35,9 @@ as it was, with exit code 2, or 3 if it can't be read to find out. A folder is r
 way. New files, devices and pipes are simply written, also through a link, so a link to /dev/null
 throws a sheet away. But a block device, such as a disk, is never written, and gives exit code 3.
 
+**`--out /dev/stdout` with `>>` adds to an earlier saw file, and doesn't replace it.** `read` refuses
+the result, so give `--out` the file's own name.
+
 **If a layout is refused, an earlier `--out` file still holds the earlier program.** Check that
 `write` succeeded before you take the file to the saw.
 
@@ -129,6 +132,9 @@ would. Nothing is saved unless every name passes `write`'s rule for `--out`. Nor
 is at a later name, here tmp/kitchen-3.saw to tmp/kitchen-10001.saw. That counts as left from a longer
 job, since somebody might cut it. The exit code is 2, and the lowest is named: remove it and any after
 it. Only names that are spelt this way count, so kitchen-04.saw and kitchen-b-4.saw don't.
+
+**A stem is the start of a name, and not a folder.** `--out .` saves the hidden files `.-1.saw`,
+`.-2.saw` and so on. To save in a folder, add a name, as in `--out tmp/kitchen`.
 
 **If saving fails part way, the files may be a mix of the old job and the new.** Each is whole, and
 nothing in it says which job it's from. `arrange` then names the file, prints no layouts and exits
