@@ -168,9 +168,8 @@ These are proved too:
 - A word is read as a measurement just when it follows the rule in "A layout", and then as exactly the
   size that it gives.
 - When `write` succeeds without `--out`, its standard output is just the checked file.
-- `write` looks at the `--out` file before it saves, and doesn't save if it finds a folder, or a regular
-  file that isn't empty and whose first line isn't just `PANELSAW 1`. Nor does it if it finds a block
-  device.
+- `write` looks at the `--out` file before it saves. It doesn't save if it finds a folder, a block
+  device, or a regular file that isn't empty and whose first line isn't just `PANELSAW 1`.
 
 And of `arrange`, for any list:
 - The layouts have every piece exactly as many times as it was asked for, and nothing else. Each has
