@@ -2,15 +2,17 @@
 // panelsaw write LAYOUT [--out FILE]
 // panelsaw read FILE
 import cli
-import file_changes
 import io
-import system
 import ./arranger
 import ./cutting
-import ./layout { CutList, Layout, max_pieces }
+import ./failure { Failure, lost_output }
+import ./layout { CutList, Layout }
 import ./layout_file
 import ./legacy { Legacy }
 import ./obstacles { is_cuttable }
+import ./out_file {
+  check_names, deliver, last_sheet_number, refuse_to_replace, save_sheets, sheet_path,
+}
 import ./planner
 import ./program { Program }
 import ./report
@@ -36,18 +38,6 @@ Options is cli.Cli { command as "COMMAND" }
 Arrange is cli.Cli { out as "-o --out STEM" }
 Write is cli.Cli { out as "-o --out FILE" }
 
-table Trouble  | exit_code: u8 {
-  obstructed   | 1
-  bad_input    | 2
-  lost_output  | 3
-  failed_check | 4
-}
-
-type Failure { trouble: Trouble, message: Text }
-
-// A job's names are looked at as far as this number. Only a simulation passes a smaller one.
-const last_sheet_number = max_pieces + 1
-
 spec fn was_checked(file: Str, drawn: Layout) -> Bool {
   any program.make(layout) returned made { layout == drawn and made.file == file }
 }
@@ -71,10 +61,6 @@ fn read_input(file: cli.FileOrDash) -> Text {
   }
 
   bytes.into_text() else fail Failure { trouble: :bad_input, message: "{file.text()} isn't UTF-8" }
-}
-
-fn lost_output(reason: io.Error) -> Failure {
-  Failure { trouble: :lost_output, message: "couldn't write the output: {reason}" }
 }
 
 fn print(text: Str) {
@@ -121,91 +107,6 @@ fn make_program(layout: Layout) -> Program {
         trouble: :failed_check,
         message: "internal fault: {report.failed_check(check)}",
       }
-    }
-  }
-}
-
-spec fn was_found(kind: system.FileKind) -> Bool {
-  any io.stat(_) returned stat { stat is some(found) and found.kind == kind }
-}
-
-// Standard output is printed to, whatever it leads to.
-fn is_device(path: Path) -> Bool {
-  if path.display() is "/dev/stdout" | "/dev/fd/1" { return false }
-  io.stat(path)?.kind == :char_device
-}
-
-// `io.save_or_print` refuses most devices, and even /dev/null through a link.
-fn write_device(file: Str, path: Path) {
-  device = file_changes.create(path, durable: false)
-  device.add(file)
-  device.close()
-}
-
-fn deliver(file: Str, out: Path?) {
-  claim never uses files except [io.stat, write_device, io.save_or_print]
-  claim never uses Stdout except [io.save_or_print]
-  claim if succeeds { write_device(file) returned _ or io.save_or_print returned _ }
-  claim if succeeds and out is none { io.printed() == file.bytes }
-
-  // Only a character device is written in place, since a file would be emptied first.
-  claim before write_device(_, path) { out == path and was_found(:char_device) }
-
-  {
-    if out is some(path) and is_device(path) {
-      write_device(file, path)
-    } else {
-      io.save_or_print(out, add => add(file))
-    }
-  } catch e {
-    fail lost_output(e)
-  }
-}
-
-// Only a regular file is read, since a pipe or a terminal would wait for input.
-fn may_replace(path: Path) -> Bool {
-  found = io.stat(path) else return true
-  if found.kind is :block_device { fail io.error(path, :not_file) }
-  if found.kind is not :file { return found.kind is not :folder }
-
-  var file = io.reader(path)
-  if file.fill(writer.first_line.size + 1) == 0 { return true }
-  rest = file.buffered().strip_prefix(writer.first_line) else return false
-  rest.is_empty() or rest[0] is '\r' | '\n'
-}
-
-// It's empty, or its whole first line is a saw file's.
-spec fn is_expendable(contents: [u8]) -> Bool {
-  contents.is_empty()
-    or contents == "PANELSAW 1".bytes
-    or contents.starts_with("PANELSAW 1\r")
-    or contents.starts_with("PANELSAW 1\n")
-}
-
-// This goes by what the file holds, because a pipe doesn't say where its layout came from.
-fn refuse_to_replace(out: Path?) {
-  claim never uses files except [files.read]
-  claim if succeeds and out is some(target) { io.stat(target) returned _ }
-  claim if was_found(:block_device) { fails Failure { trouble: :lost_output, .. } }
-
-  // It stops at a folder or a file that's worth keeping, and otherwise only with exit code 3.
-  claim every contents: List<u8> {
-    if out is some(target) and io.holds(target.display(), contents) {
-      is_precious = was_found(:folder) or (was_found(:file) and not is_expendable(contents))
-      if succeeds {
-        not is_precious
-      } else {
-        is_precious or fails Failure { trouble: :lost_output, .. }
-      }
-    }
-  }
-
-  target = out else return
-  is_allowed = may_replace(target) catch e { fail lost_output(e) }
-  if not is_allowed {
-    fail Failure {
-      trouble: :bad_input,
-      message: "--out would replace a file that isn't a saw file",
     }
   }
 }
@@ -257,70 +158,6 @@ fn print_layouts(layouts: [Layout]) {
   io.print_error(report.arrangement_summary(layouts))
 }
 
-// Only a number is added to what the user typed, so a link there is followed, as it is by `write`.
-fn sheet_path(stem: cli.File, number: Int) -> Path { system.any_path("{stem.text()}-{number}.saw") }
-
-// Even an I/O error needs this, since it may only name the far end of a link.
-fn Failure.naming(self, path: Path) -> Failure {
-  Failure { trouble: @trouble, message: "{path.display()}: {@message}" }
-}
-
-spec fn were_names_checked(stem: cli.File, sheet_count: Size) -> Bool {
-  every index in 0..sheet_count { refuse_to_replace(sheet_path(stem, index + 1)) returned _ }
-}
-
-// Nothing was there, or nothing could be, as when the name is too long.
-spec fn was_free(path: Path) -> Bool {
-  io.exists(path) returned false
-    or any io.exists(asked) failed e { asked == path and e.reason is :invalid }
-}
-
-spec fn were_later_names_free(stem: cli.File, sheet_count: Size, last_number: Size) -> Bool {
-  every number in sheet_count + 1..=last_number { was_free(sheet_path(stem, number)) }
-}
-
-fn refuse_left_over(path: Path) {
-  is_taken = io.exists(path) catch e {
-    if e.reason is :invalid { return }  // More digits can make a name too long to exist.
-    fail lost_output(e)
-  }
-
-  if is_taken {
-    fail Failure {
-      trouble: :bad_input,
-      message: "{path.display()} is left from a longer job: remove it and any after it",
-    }
-  }
-}
-
-fn check_names(stem: cli.File, sheet_count: Size, last_number: Size) {
-  claim if succeeds { were_names_checked(stem, sheet_count) }
-  claim if succeeds { were_later_names_free(stem, sheet_count, last_number) }
-
-  for index in 0..sheet_count {
-    path = sheet_path(stem, index + 1)
-    refuse_to_replace(path) catch e { fail e.naming(path) }
-  }
-
-  for number in sheet_count + 1..=last_number { refuse_left_over(sheet_path(stem, number)) }
-}
-
-// The device and inode of the regular file that a path leads to.
-fn file_id(path: Path) -> (Int, Int)? {
-  stat = io.stat(path) catch e { fail lost_output(e) }
-  if stat is some(found) and found.kind is :file { (found.device, found.inode) } else { none }
-}
-
-// If links led two names to one file, a sheet would be cut twice and another not at all.
-fn save_sheet(file: Str, path: Path, edit saved: Set<(Int, Int)>) {
-  if file_id(path) is some(id) and saved.has(id) {
-    fail Failure { trouble: :lost_output, message: "an earlier sheet was saved in the same file" }
-  }
-
-  deliver(file, path)
-  if file_id(path) is some(id) { saved.add(id) }
-}
-
 // Every name and every program is checked before the first file is changed.
 fn save_programs(layouts: [Layout], stem: cli.File, last_number: Size) {
   proved require every layout in layouts { is_cuttable(layout) }
@@ -344,11 +181,7 @@ fn save_programs(layouts: [Layout], stem: cli.File, last_number: Size) {
     files.push(make_program(layout).file)
   }
 
-  var saved = Set<(Int, Int)>()
-  for index, file in files {
-    path = sheet_path(stem, index + 1)
-    save_sheet(file, path, edit saved) catch e { fail e.naming(path) }
-  }
+  save_sheets(files, stem)
 }
 
 fn arrange_list(input: cli.FileOrDash, out: cli.File?, last_number: Size) {
@@ -404,10 +237,6 @@ fn run(command: Command, last_number: Size = last_sheet_number) {
     :write(layout, options) => write_program(layout, options.out)
     :read(file) => list_cuts(file)
   }
-}
-
-fn Failure.report(self) -> u8 {
-  io.report(@trouble.exit_code, "panelsaw: {system.unquoted_line(@message)}")
 }
 
 fn main() -> u8 {
