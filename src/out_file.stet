@@ -7,56 +7,40 @@ import ./failure { Failure, lost_output }
 import ./layout { max_pieces }
 import ./writer
 
-// A job's names are looked at as far as this number. Only a simulation passes a smaller one.
-pub const last_sheet_number = max_pieces + 1
+type Treatment =
+  | create  // A new file is saved, whole or not at all.
+  | replace_if_expendable  // Only an empty file or an earlier saw file gives way to the new one.
+  | stream  // It's written in order, and isn't read, which would wait for input.
+  | write_in_place  // It's like a stream, but needs `write_device`.
+  | refuse_as_precious  // It gets exit code 2, as a file that's worth keeping does.
+  | refuse_as_unwritable  // A saw file would ruin a disk, so it gets a failed write's exit code, 3.
 
-spec fn was_found(kind: system.FileKind) -> Bool {
-  any io.stat(_) returned stat { stat is some(found) and found.kind == kind }
+// What's done with each kind of file. A link counts as what it leads to, which may be nothing.
+table treatment_of(kind: system.FileKind?) -> Treatment {
+  none                          => :create
+  some(:file)                   => :replace_if_expendable
+  some(:folder)                 => :refuse_as_precious
+  some(:block_device)           => :refuse_as_unwritable
+  some(:char_device)            => :write_in_place
+  some(:pipe) or some(:socket)  => :stream
+  some(:link) or some(:unknown) => :stream
 }
 
-// Standard output is printed to, whatever it leads to.
-fn is_device(path: Path) -> Bool {
-  if path.display() is "/dev/stdout" | "/dev/fd/1" { return false }
-  io.stat(path)?.kind == :char_device
-}
+fn treatment_at(path: Path) -> Treatment { treatment_of(io.stat(path)?.kind) }
 
-// `io.save_or_print` refuses most devices, and even /dev/null through a link.
-fn write_device(file: Str, path: Path) {
-  device = file_changes.create(path, durable: false)
-  device.add(file)
-  device.close()
-}
-
-pub fn deliver(file: Str, out: Path?) {
-  claim never uses files except [io.stat, write_device, io.save_or_print]
-  claim never uses Stdout except [io.save_or_print]
-  claim if succeeds { write_device(file) returned _ or io.save_or_print returned _ }
-  claim if succeeds and out is none { io.printed() == file.bytes }
-
-  // Only a character device is written in place, since a file would be emptied first.
-  claim before write_device(_, path) { out == path and was_found(:char_device) }
-
-  {
-    if out is some(path) and is_device(path) {
-      write_device(file, path)
-    } else {
-      io.save_or_print(out, add => add(file))
-    }
-  } catch e {
-    fail lost_output(e)
-  }
-}
-
-// Only a regular file is read, since a pipe or a terminal would wait for input.
-fn may_replace(path: Path) -> Bool {
-  found = io.stat(path) else return true
-  if found.kind is :block_device { fail io.error(path, :not_file) }
-  if found.kind is not :file { return found.kind is not :folder }
-
+fn is_empty_or_saw_file(path: Path) -> Bool {
   var file = io.reader(path)
   if file.fill(writer.first_line.size + 1) == 0 { return true }
   rest = file.buffered().strip_prefix(writer.first_line) else return false
   rest.is_empty() or rest[0] is '\r' | '\n'
+}
+
+fn not_a_saw_file() -> Failure {
+  Failure { trouble: :bad_input, message: "--out would replace a file that isn't a saw file" }
+}
+
+spec fn was_found(kind: system.FileKind) -> Bool {
+  any io.stat(_) returned stat { stat is some(found) and found.kind == kind }
 }
 
 // It's empty, or its whole first line is a saw file's.
@@ -86,14 +70,54 @@ pub fn refuse_to_replace(out: Path?) {
   }
 
   target = out else return
-  is_allowed = may_replace(target) catch e { fail lost_output(e) }
-  if not is_allowed {
-    fail Failure {
-      trouble: :bad_input,
-      message: "--out would replace a file that isn't a saw file",
+  treatment = treatment_at(target) catch e { fail lost_output(e) }
+  match treatment {
+    :create | :stream | :write_in_place => {}
+    :replace_if_expendable => {
+      may_replace = is_empty_or_saw_file(target) catch e { fail lost_output(e) }
+      if not may_replace { fail not_a_saw_file() }
     }
+    :refuse_as_precious => fail not_a_saw_file()
+    :refuse_as_unwritable => fail lost_output(io.error(target, :not_file))
   }
 }
+
+// These names are printed to, even if they lead to a device. `write_device` would open them afresh,
+// and so report a closed standard output as "access is denied".
+fn is_standard_output(path: Path) -> Bool { path.display() is "/dev/stdout" | "/dev/fd/1" }
+
+// `io.save_or_print` refuses most devices, and even /dev/null through a link.
+fn write_device(file: Str, path: Path) {
+  device = file_changes.create(path, durable: false)
+  device.add(file)
+  device.close()
+}
+
+// Saves the saw file, or prints it if there's no `--out`.
+pub fn deliver(file: Str, out: Path?) {
+  claim never uses files except [io.stat, write_device, io.save_or_print]
+  claim never uses Stdout except [io.save_or_print]
+  claim if succeeds { write_device(file) returned _ or io.save_or_print returned _ }
+  claim if succeeds and out is none { io.printed() == file.bytes }
+
+  // Only a character device is written in place, since a file would be emptied first.
+  claim before write_device(_, path) { out == path and was_found(:char_device) }
+
+  {
+    if out is some(path)
+        and not is_standard_output(path)
+        and treatment_at(path) is :write_in_place {
+      write_device(file, path)
+    } else {
+      io.save_or_print(out, add => add(file))
+    }
+  } catch e {
+    fail lost_output(e)
+  }
+}
+
+// A job's names are looked at as far as this number. Only a simulation passes a smaller one.
+pub const last_sheet_number = max_pieces + 1
 
 // Only a number is added to what the user typed, so a link there is followed, as it is by `write`.
 pub fn sheet_path(stem: cli.File, number: Int) -> Path {
@@ -140,20 +164,25 @@ pub fn check_names(stem: cli.File, sheet_count: Size, last_number: Size) {
   for number in sheet_count + 1..=last_number { refuse_left_over(sheet_path(stem, number)) }
 }
 
-// The device and inode of the regular file that a path leads to.
-fn file_id(path: Path) -> (Int, Int)? {
+// The device and inode of the file that a save at this path would replace, if there is one.
+fn replaceable_file_id(path: Path) -> (Int, Int)? {
   stat = io.stat(path) catch e { fail lost_output(e) }
-  if stat is some(found) and found.kind is :file { (found.device, found.inode) } else { none }
+  found = try stat
+  if treatment_of(found.kind) is :replace_if_expendable {
+    (found.device, found.inode)
+  } else {
+    none
+  }
 }
 
 // If links led two names to one file, a sheet would be cut twice and another not at all.
 fn save_sheet(file: Str, path: Path, edit saved: Set<(Int, Int)>) {
-  if file_id(path) is some(id) and saved.has(id) {
+  if replaceable_file_id(path) is some(id) and saved.has(id) {
     fail Failure { trouble: :lost_output, message: "an earlier sheet was saved in the same file" }
   }
 
   deliver(file, path)
-  if file_id(path) is some(id) { saved.add(id) }
+  if replaceable_file_id(path) is some(id) { saved.add(id) }
 }
 
 pub fn save_sheets(files: [Text], stem: cli.File) {
