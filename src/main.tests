@@ -1,65 +1,29 @@
-// These tests run the real main, and the real C code, on a simulated machine.
+// What the tests in end_to_end/ share. They run the real main, and the real C code, on a simulated
+// machine.
 import file_details
-import server/scenarios {
-  CommandResult, check_all_or_nothing, main_host, read_file, read_file_bytes, run_command,
-  start_command, write_file,
-}
 import system { FakeDisk }
 import unix { FileControl, FileInfo }
+import server/scenarios {
+  CommandResult, check_all_or_nothing, main_host, read_file, read_file_bytes, run_command,
+  write_file,
+}
 import ./samples {
-  LineEnd, layout_text, list_text, nested_layout, random_list, row_layout, small_file, small_sheet,
-  two_sides_file, two_sides_text,
+  LineEnd, layout_text, list_text, nested_layout, random_list, small_file, two_sides_file,
+  two_sides_text,
 }
 
-fn with_tool(scene: fn()) { scenarios.run(main, autostart: false, scene) }
+pub fn with_tool(scene: fn()) { scenarios.run(main, autostart: false, scene) }
 
-fn refused(exit_code: u8, message: Str) -> CommandResult {
+pub fn refused(exit_code: u8, message: Str) -> CommandResult {
   CommandResult { exit_code, stderr: "panelsaw: {message}\n" }
 }
 
 const not_a_saw_file = "--out would replace a file that isn't a saw file"
 
-test "read lists the cuts, parts, offcuts and areas" with scenarios {
-  file = small_file(["1 STRIP 000030", "2 WASTE 000002", "2 PART 000055 P Tür"])
-  expected = """
-    Sheet 10 x 8, grain none, blade 0.3, trim 0
+pub const bad_measurement =
+  "a measurement is written like 1200 or 3.2, from 0 to 99999.9 mm, in steps of 0.1"
 
-    Cut  Kind      Piece    At      Sawdust
-    1    rip       10 x 8   0, 0    y 3 to 3.3
-    2    crosscut  10 x 3   0, 0    x 0 to 0.2
-    3    crosscut  9.8 x 3  0.2, 0  x 5.7 to 6
-
-    Part  Size     At      Grain
-    Tür   5.5 x 3  0.2, 0  y
-
-    Offcut    At
-    4 x 3     6, 0
-    10 x 4.7  0, 3.3
-
-    Parts    16.50 mm²
-    Offcuts  59.00 mm²
-    Sawdust   4.50 mm²
-    Sheet    80.00 mm²
-
-    """
-  with_tool(() => {
-    write_file("a.saw", file)
-    expect run_command("read a.saw") == CommandResult { stdout: expected }
-    expect run_command("read -", input: file) == CommandResult { stdout: expected }
-  })
-}
-
-test "read refuses a file that's missing, damaged or not text" with scenarios {
-  with_tool(() => {
-    write_file("damaged", two_sides_file.replace("Left", "Loft"))
-    write_file("latin1", [0xfc])
-    expect run_command("read missing") == refused(2, `"missing": no such file or folder`)
-    expect run_command("read damaged") == refused(2, "damaged:9: the checksum doesn't match")
-    expect run_command("read latin1") == refused(2, "latin1 isn't UTF-8")
-  })
-}
-
-const two_sides_summary = """
+pub const two_sides_summary = """
   2 parts, 7 offcuts, 8 cuts. Read back as drawn, and the same as the old writer's.
   Parts      806,400.00 mm²
   Offcuts  2,133,984.00 mm²
@@ -68,80 +32,28 @@ const two_sides_summary = """
 
   """
 
-test "write prints or saves the saw file, and sums it up on standard error" with scenarios {
-  with_tool(() => {
-    write_file("sides", two_sides_text)
-    expect run_command("write -", input: two_sides_text)
-      == CommandResult { stdout: two_sides_file, stderr: two_sides_summary }
-    expect run_command("write sides -o sides.saw") == CommandResult { stderr: two_sides_summary }
-    expect read_file("sides.saw") == two_sides_file
-  })
+const cut_list = "label,length,width\nShelf,600,300\n"
+
+pub const plywood = "sheet 2440 1220 x\nblade 3.2\ntrim 10\n"
+
+const plain_board = "sheet 2440 1220 none\nblade 3.2\ntrim 10\n"
+
+const oversized = "{plywood}need 1 2420 1200 x Whole\nneed 2 1200.1 600 y Top\n"
+
+const one_sheet_list = "sheet 1000 600 x\nblade 3\ntrim 0\nneed 1 600 90 x Rail\n"
+
+fn sheets_in(printed: Str) -> List<Str> {
+  if printed.is_empty() { [] } else { printed.split_text("\n\n").list() }
 }
 
-test "write gives the old writer's file for rows on any sheet" (sheet: layout.Sheet, seed: u64)
-    with scenarios {
-  rows = row_layout(seed, sheet)
-  old_file = Legacy.write_rows(rows)
-  with_tool(() => {
-    outcome = run_command("write -", input: layout_text(rows))
-    expect (outcome.exit_code, outcome.stdout) == (0, old_file)
-  })
-}
+fn arrange_job(list: Str) -> CommandResult { run_command("arrange - --out job", input: list) }
 
-test "write names every kind of obstacle, and leaves an earlier file alone" with scenarios {
-  layout = """
-    sheet 1000 1000 x
-    blade 3.2
-    trim 10
-    part 5 10 100 50 none In the trim
-    part 950 10 100 50 none Too long
-    part 10 100 100 50 y Crossed
-    part 10 200 100 50 x Shelf
-    part 112 200 100 50 x Shelf
-    part 10 300 100 50 x Under
-    part 50 320 100 50 x Over
-    part 10 500 200 100 x South
-    part 220 500 100 200 x East
-    part 120 710 200 100 x North
-    part 10 610 100 200 x West
-    part 120 610 90 90 x Bystander
-    """
-  expected = """
-    This part runs into the trim:
-      In the trim: 100 x 50 at 5, 10
-    This part runs off the sheet:
-      Too long: 100 x 50 at 950, 10
-    This part's grain is y, but the sheet's is x:
-      Crossed: 100 x 50 at 10, 100
-    These parts are 2 apart, and the blade needs 3.2:
-      Shelf: 100 x 50 at 10, 200
-      Shelf: 100 x 50 at 112, 200
-    These parts overlap:
-      Under: 100 x 50 at 10, 300
-      Over: 100 x 50 at 50, 320
-    No edge-to-edge cut can separate these parts:
-      South: 200 x 100 at 10, 500
-      East: 100 x 200 at 220, 500
-      West: 100 x 200 at 10, 610
-      North: 200 x 100 at 120, 710
-    panelsaw: this layout can't be cut
+fn all_files() -> Map<Text, List<u8>> { main_host().edit_disk(disk => copy disk.files) }
 
-    """
-  with_tool(() => {
-    write_file("a.saw", two_sides_file)
-    expect run_command("write - -o a.saw", input: layout)
-      == CommandResult { exit_code: 1, stderr: expected }
-    expect read_file("a.saw") == two_sides_file
-  })
-}
-
-test "write says where a layout has a mistake" with scenarios {
-  with_tool(() => {
-    write_file("a", "sheet 10 10 x\nblade 0")
-    write_file("b", "sheet 10 10 x\nblade 3")
-    expect run_command("write a") == refused(2, "a:2: a size can't be 0")
-    expect run_command("write b") == refused(2, "b: there's no trim line")
-  })
+fn expect_job_refused(list: Str, exit_code: u8, message: Str) {
+  before = all_files()
+  expect arrange_job(list) == refused(exit_code, message)
+  expect all_files() == before
 }
 
 test "write won't replace its own layout, and reports a file that it can't save" with scenarios {
@@ -159,38 +71,6 @@ test "whatever fails, the saw file is the old one or the whole new one" with sce
     write_file("sides", two_sides_text)
     write_file("a.saw", small_file([]))
     check_all_or_nothing("write sides -o a.saw", reads: ["read a.saw"])
-  })
-}
-
-test "if a check fails, the saw gets nothing" with scenarios {
-  with_tool(() => {
-    Legacy.write_rows.answer_next(small_file([]))
-    expect run_command("write -", input: two_sides_text)
-      == refused(4, "internal fault: the old writer's file doesn't read back as drawn")
-  })
-}
-
-test "read lists nothing if the old reader loses some of the sheet" with scenarios {
-  with_tool(() => {
-    Legacy.read.answer_next(legacy.Reading { sheet: small_sheet(), steps: [] })
-    expect run_command("read -", input: small_file([]))
-      == refused(4, "the old reader went wrong: a piece is neither a part nor an offcut")
-  })
-}
-
-test "read ends quietly if its output is closed, as by head" with scenarios {
-  with_tool(() => {
-    write_file("a.saw", two_sides_file)
-    process = start_command("read a.saw")
-    process.close_output()
-    expect process.wait_for_exit(1m) == 141
-  })
-}
-
-test "a label's control character doesn't reach the saw" with scenarios {
-  with_tool(() => {
-    expect run_command("write -", input: two_sides_text.replace("Left", "Left\u{9b}"))
-      == refused(2, "-:5: a label can't have a tab or another control character")
   })
 }
 
@@ -238,29 +118,6 @@ test "an earlier saw file is replaced, unless it was cut short in its first line
   })
 }
 
-const bad_measurement =
-  "a measurement is written like 1200 or 3.2, from 0 to 99999.9 mm, in steps of 0.1"
-
-test "a point between the thousands doesn't make a shelf 1.2 mm long" with scenarios {
-  with_tool(() => {
-    write_file("a.txt", "sheet 2440 1220 x\nblade 3.2\ntrim 10\npart 10 10 1.200 300 x Shelf\n")
-    expect run_command("write a.txt") == refused(2, "a.txt:4: {bad_measurement}")
-  })
-}
-
-test "a piped layout may have spare zeros, but no exponent" with scenarios {
-  exponent = "sheet 2440 1220 x\nblade 3.2\ntrim 1e1\npart 10 10 600 300 x Shelf\n"
-  zeros = "sheet 2440.00 1220.0 x\nblade 3.20\ntrim 010\npart 10 10.00 0600 300.50 x Shelf # 2\n"
-  file = "PANELSAW 1\r\nSHEET 024400 012200 X\r\nBLADE 000032\r\nTRIM 000100\r\n"
-    + "1 STRIP 003005\r\n2 PART 006000 A Shelf # 2\r\nEND 3F57CE67\r\n"
-  with_tool(() => {
-    expect run_command("write -", input: exponent) == refused(2, "-:3: {bad_measurement}")
-    outcome = run_command("write -", input: zeros)
-    expect (outcome.exit_code, outcome.stdout) == (0, file)
-  })
-}
-
-const cut_list = "label,length,width\nShelf,600,300\n"
 const shelf = "sheet 2440 1220 x\nblade 3.2\ntrim 10\npart 10 10 600 300 x Shelf\n"
 
 test "write won't replace the cut list that its layout was converted from" with scenarios {
@@ -494,8 +351,6 @@ test "pieces of one size go in the list's order, and on to a second sheet" with 
   })
 }
 
-const plain_board = "sheet 2440 1220 none\nblade 3.2\ntrim 10\n"
-
 test "shelves are turned if that saves a sheet" with scenarios {
   expected = """
     # Sheet 1 of 2
@@ -538,9 +393,6 @@ test "shelves lie along the sheet if turning them saves nothing" with scenarios 
   })
 }
 
-const plywood = "sheet 2440 1220 x\nblade 3.2\ntrim 10\n"
-const oversized = "{plywood}need 1 2420 1200 x Whole\nneed 2 1200.1 600 y Top\n"
-
 test "arrange prints no sheets for no pieces" with scenarios {
   with_tool(() => {
     expect run_command("arrange -", input: plywood)
@@ -580,12 +432,6 @@ test "each sheet that's printed reads back as it was arranged" (seed: u64, sheet
   })
 }
 
-fn sheets_in(printed: Str) -> List<Str> {
-  if printed.is_empty() { [] } else { printed.split_text("\n\n").list() }
-}
-
-const one_sheet_list = "sheet 1000 600 x\nblade 3\ntrim 0\nneed 1 600 90 x Rail\n"
-
 const two_sheet_list =
   one_sheet_list + "need 2 1000 400 x Side\nneed 1 700 150 x Plinth\nneed 1 1000 100 x Strip\n"
 
@@ -610,8 +456,6 @@ const two_sheets = """
 fn two_sheet_files() -> List<Text> {
   sheets_in(two_sheets).map(text => program.make(layout_file.parse(text)).file)
 }
-
-fn arrange_job(list: Str) -> CommandResult { run_command("arrange - --out job", input: list) }
 
 test "arrange --out prints the same, and saves a saw file for each sheet" with scenarios {
   expected = """
@@ -685,8 +529,6 @@ test "the try that's kept decides what's saved, and which names are checked" wit
   })
 }
 
-fn all_files() -> Map<Text, List<u8>> { main_host().edit_disk(disk => copy disk.files) }
-
 test "each file is what write gives for that sheet's layout" (seed: u64, sheet: layout.Sheet?)
     with scenarios {
   var list = random_list(seed, sheet)
@@ -701,12 +543,6 @@ test "each file is what write gives for that sheet's layout" (seed: u64, sheet: 
       expect read_file("job-{index + 1}.saw") == run_command("write -", input: text).stdout
     }
   })
-}
-
-fn expect_job_refused(list: Str, exit_code: u8, message: Str) {
-  before = all_files()
-  expect arrange_job(list) == refused(exit_code, message)
-  expect all_files() == before
 }
 
 const left_over = "is left from a longer job: remove it and any after it"
@@ -941,248 +777,5 @@ test "names that were hard links to one file each get their own sheet" with scen
     file_details.make_hard_link("job-1.saw", "job-2.saw")
     expect arrange_job(two_sheet_list).exit_code == 0
     for index, file in two_sheet_files() { expect read_file("job-{index + 1}.saw") == file }
-  })
-}
-
-fn expect_written(drawing: Str, lines: Str) {
-  file = "{lines}\n".replace("\n", "\r\n")
-  outcome = run_command("write -", input: drawing)
-  expect (outcome.exit_code, outcome.stdout) == (0, file)
-}
-
-test "write crosscuts the unused end off first" with scenarios {
-  drawing = """
-    sheet 2440 1220 x
-    blade 3.2
-    trim 10
-    part 10 10 720 560 x Side
-    part 10 573.2 600 297 x Door
-    part 10 873.4 400 236 x Front
-    part 413.2 873.4 300 100 none Rail
-    """
-  expected = """
-    PANELSAW 1
-    SHEET 024400 012200 X
-    BLADE 000032
-    TRIM 000100
-    1 STRIP 012000
-    2 STRIP 007200
-    3 PART 005600 P Side
-    3 STRIP 002970
-    4 PART 006000 A Door
-    3 STRIP 002360
-    4 PART 004000 A Front
-    4 STRIP 003000
-    5 PART 001000 - Rail
-    END 6F7157F6
-    """
-  with_tool(() => expect_written(drawing, expected))
-}
-
-test "write keeps an end of 300, but not one of 299.9" with scenarios {
-  drawing = """
-    sheet 1020 620 none
-    blade 4
-    trim 10
-    part 50 10 400 300 x Lid
-    part 454 10 252 200 y Flap
-    part 50 314 500 296 y Base
-    """
-  kept = """
-    PANELSAW 1
-    SHEET 010200 006200 -
-    BLADE 000040
-    TRIM 000100
-    1 STRIP 006000
-    2 STRIP 006960
-    3 STRIP 003000
-    4 WASTE 000400
-    4 PART 004000 A Lid
-    4 STRIP 002520
-    5 PART 002000 A Flap
-    3 STRIP 002960
-    4 WASTE 000400
-    4 PART 005000 P Base
-    END 9E0A2C6E
-    """
-  ripped = """
-    PANELSAW 1
-    SHEET 010199 006200 -
-    BLADE 000040
-    TRIM 000100
-    1 STRIP 003000
-    2 WASTE 000400
-    2 PART 004000 A Lid
-    2 STRIP 002520
-    3 PART 002000 A Flap
-    1 STRIP 002960
-    2 WASTE 000400
-    2 PART 005000 P Base
-    END 6009E326
-    """
-  with_tool(() => {
-    expect_written(drawing, kept)
-    expect_written(drawing.replace("1020", "1019.9"), ripped)
-  })
-}
-
-test "write keeps an end that's just larger than the side, but not in a tie" with scenarios {
-  drawing = """
-    sheet 1000 600 x
-    blade 4
-    trim 0
-    part 0 0 300 150 x Lid
-    part 304 0 192 100 x Flap
-    part 0 154 400 142 x Base
-    """
-  ripped = """
-    PANELSAW 1
-    SHEET 010000 006000 X
-    BLADE 000040
-    TRIM 000000
-    1 STRIP 001500
-    2 PART 003000 A Lid
-    2 STRIP 001920
-    3 PART 001000 P Flap
-    1 STRIP 001420
-    2 PART 004000 A Base
-    END 95464193
-    """
-  kept = """
-    PANELSAW 1
-    SHEET 010000 006000 X
-    BLADE 000040
-    TRIM 000000
-    1 STRIP 006000
-    2 STRIP 004960
-    3 STRIP 001500
-    4 PART 003000 A Lid
-    4 STRIP 001920
-    5 PART 001000 P Flap
-    3 STRIP 001421
-    4 PART 004000 A Base
-    END CA73A64F
-    """
-  with_tool(() => {
-    expect_written(drawing, ripped)
-    expect_written(drawing.replace("142", "142.1"), kept)
-  })
-}
-
-test "write keeps the end even if the parts' piece can't be ripped" with scenarios {
-  drawing = """
-    sheet 2440 1220 y
-    blade 3.2
-    trim 10
-    part 10 10 400 1200 y Back
-    part 413.2 10 300 700 y Door
-    part 413.2 713.2 250 496.8 y Shelf
-    """
-  expected = """
-    PANELSAW 1
-    SHEET 024400 012200 Y
-    BLADE 000032
-    TRIM 000100
-    1 STRIP 012000
-    2 STRIP 007032
-    3 STRIP 012000
-    4 PART 004000 P Back
-    4 STRIP 003000
-    5 PART 007000 A Door
-    5 STRIP 004968
-    6 PART 002500 P Shelf
-    END 29BBF1EA
-    """
-  with_tool(() => expect_written(drawing, expected))
-}
-
-test "simple rows still get the old writer's file, however large their end" with scenarios {
-  drawing = "{plywood}part 10 10 720 560 x Side\npart 10 573.2 600 560 x Door\n"
-  old_file = Legacy.write_rows(layout_file.parse(drawing))
-  with_tool(() => {
-    outcome = run_command("write -", input: drawing)
-    expect (outcome.exit_code, outcome.stdout) == (0, old_file)
-  })
-}
-
-test "arrange --out keeps the end, which reads back as one offcut" with scenarios {
-  list = """
-    sheet 2440 1220 x
-    blade 3.2
-    trim 10
-    need 1 1600 600 x Top
-    need 1 1300 560 x Shelf
-    need 1 400 300 x Door
-    """
-  arranged = """
-    # Sheet 1 of 1
-    sheet 2440 1220 x
-    blade 3.2
-    trim 10
-    part 10 10 1600 600 x Top
-    part 1613.2 10 400 300 x Door
-    part 10 613.2 1300 560 x Shelf
-
-    """
-  expected = """
-    Sheet 2440 x 1220, grain x, blade 3.2, trim 10
-
-    Cut  Kind      Piece           At          Sawdust
-    1    rip       2440 x 1220     0, 0        y 6.8 to 10
-    2    rip       2440 x 1210     0, 10       y 1210 to 1213.2
-    3    crosscut  2440 x 1200     0, 10       x 6.8 to 10
-    4    crosscut  2430 x 1200     10, 10      x 2430 to 2433.2
-    5    crosscut  2420 x 1200     10, 10      x 2013.2 to 2016.4
-    6    rip       2003.2 x 1200   10, 10      y 610 to 613.2
-    7    crosscut  2003.2 x 600    10, 10      x 1610 to 1613.2
-    8    rip       400 x 600       1613.2, 10  y 310 to 313.2
-    9    rip       2003.2 x 596.8  10, 613.2   y 1173.2 to 1176.4
-    10   crosscut  2003.2 x 560    10, 613.2   x 1310 to 1313.2
-
-    Part   Size        At          Grain
-    Top    1600 x 600  10, 10      x
-    Door   400 x 300   1613.2, 10  x
-    Shelf  1300 x 560  10, 613.2   x
-
-    Offcut         At
-    2440 x 6.8     0, 0
-    2440 x 6.8     0, 1213.2
-    6.8 x 1200     0, 10
-    6.8 x 1200     2433.2, 10
-    400 x 296.8    1613.2, 313.2
-    700 x 560      1313.2, 613.2
-    2003.2 x 33.6  10, 1176.4
-    413.6 x 1200   2016.4, 10
-
-    Parts    1,808,000.00 mm²
-    Offcuts  1,123,851.52 mm²
-    Sawdust     44,948.48 mm²
-    Sheet    2,976,800.00 mm²
-
-    """
-  with_tool(() => {
-    expect run_command("arrange - --out desk", input: list)
-      == CommandResult { stdout: arranged, stderr: "1 sheet, 3 pieces.\n" }
-    expect run_command("read desk-1.saw") == CommandResult { stdout: expected }
-  })
-}
-
-test "if the end doesn't read back whole, the saw gets nothing" with scenarios {
-  drawing = "sheet 1000 600 x\nblade 4\ntrim 0\npart 0 0 100 600 x A\npart 104 0 100 50 x B\n"
-  halved = samples.sealed([
-    "PANELSAW 1",
-    "SHEET 010000 006000 X",
-    "BLADE 000040",
-    "TRIM 000000",
-    "1 STRIP 006000",
-    "2 PART 001000 A A",
-    "2 STRIP 001000",
-    "3 PART 000500 P B",
-    "2 WASTE 004000",
-  ])
-  with_tool(() => {
-    Legacy.read.answer_next(Legacy.read(halved))
-    expect run_command("write -", input: drawing)
-      == refused(4, "internal fault: the sheet's end doesn't read back as one offcut")
   })
 }
