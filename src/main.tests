@@ -1,16 +1,9 @@
 // What the tests in end_to_end/ share. They run the real main, and the real C code, on a simulated
 // machine.
 import file_details
-import system { FakeDisk }
-import unix { FileControl, FileInfo }
-import server/scenarios {
-  CommandResult, check_all_or_nothing, main_host, read_file, read_file_bytes, run_command,
-  write_file,
-}
-import ./samples {
-  LineEnd, layout_text, list_text, nested_layout, random_list, small_file, two_sides_file,
-  two_sides_text,
-}
+import system
+import server/scenarios { CommandResult, main_host, read_file, run_command, write_file }
+import ./samples { list_text, random_list, small_file, two_sides_file, two_sides_text }
 
 pub fn with_tool(scene: fn()) { scenarios.run(main, autostart: false, scene) }
 
@@ -18,7 +11,7 @@ pub fn refused(exit_code: u8, message: Str) -> CommandResult {
   CommandResult { exit_code, stderr: "panelsaw: {message}\n" }
 }
 
-const not_a_saw_file = "--out would replace a file that isn't a saw file"
+pub const not_a_saw_file = "--out would replace a file that isn't a saw file"
 
 pub const bad_measurement =
   "a measurement is written like 1200 or 3.2, from 0 to 99999.9 mm, in steps of 0.1"
@@ -32,7 +25,7 @@ pub const two_sides_summary = """
 
   """
 
-const cut_list = "label,length,width\nShelf,600,300\n"
+pub const cut_list = "label,length,width\nShelf,600,300\n"
 
 pub const plywood = "sheet 2440 1220 x\nblade 3.2\ntrim 10\n"
 
@@ -40,7 +33,7 @@ pub const plain_board = "sheet 2440 1220 none\nblade 3.2\ntrim 10\n"
 
 pub const oversized = "{plywood}need 1 2420 1200 x Whole\nneed 2 1200.1 600 y Top\n"
 
-const one_sheet_list = "sheet 1000 600 x\nblade 3\ntrim 0\nneed 1 600 90 x Rail\n"
+pub const one_sheet_list = "sheet 1000 600 x\nblade 3\ntrim 0\nneed 1 600 90 x Rail\n"
 
 pub fn sheets_in(printed: Str) -> List<Str> {
   if printed.is_empty() { [] } else { printed.split_text("\n\n").list() }
@@ -50,206 +43,10 @@ fn arrange_job(list: Str) -> CommandResult { run_command("arrange - --out job", 
 
 fn all_files() -> Map<Text, List<u8>> { main_host().edit_disk(disk => copy disk.files) }
 
-fn expect_job_refused(list: Str, exit_code: u8, message: Str) {
+pub fn expect_job_refused(list: Str, exit_code: u8, message: Str) {
   before = all_files()
   expect arrange_job(list) == refused(exit_code, message)
   expect all_files() == before
-}
-
-test "write won't replace its own layout, and reports a file that it can't save" with scenarios {
-  with_tool(() => {
-    write_file("sides", two_sides_text)
-    expect run_command("write sides -o ./sides") == refused(2, not_a_saw_file)
-    expect read_file("sides") == two_sides_text
-    expect run_command("write sides -o nowhere/a.saw")
-      == refused(3, `couldn't write the output: "nowhere/a.saw": no such file or folder`)
-  })
-}
-
-test "whatever fails, the saw file is the old one or the whole new one" with scenarios {
-  with_tool(() => {
-    write_file("sides", two_sides_text)
-    write_file("a.saw", small_file([]))
-    check_all_or_nothing("write sides -o a.saw", reads: ["read a.saw"])
-  })
-}
-
-test "write won't replace a layout that reached it through a pipe" with scenarios {
-  with_tool(() => {
-    write_file("sides", two_sides_text)
-    outcome = run_command("write - -o sides", input: two_sides_text)
-    expect read_file("sides") == two_sides_text
-    expect outcome.exit_code == 2
-  })
-}
-
-// On its way through a pipe, a drawing may be edited, converted or joined to others.
-test "no drawing is replaced, whatever was made of it" (drawing: Layout, line_end: LineEnd)
-    with scenarios {
-  lines = layout_text(drawing).lines().map(line => "{line}")
-  with_tool(() => {
-    for kept in [lines.join(line_end.text)] + lines.first_items(4) {
-      for heading in ["", "\u{feff}", "# A note{line_end.text}\t"] {
-        write_file("drawing", heading + kept)
-        expect run_command("write - -o drawing", input: two_sides_text)
-          == refused(2, not_a_saw_file)
-        expect read_file("drawing") == heading + kept
-      }
-    }
-  })
-}
-
-test "an earlier saw file is replaced, unless it was cut short in its first line" (
-  seed: u64,
-  size: Size,
-) with scenarios {
-  earlier = program.make(nested_layout(seed)).file.replace("Part", "part")
-  with_tool(() => {
-    for contents in [earlier[..], earlier.first_bytes(size)] {
-      if 0 < contents.size < "PANELSAW 1".size {
-        expect_kept(contents)
-        continue
-      }
-
-      write_file("a.saw", contents)
-      expect run_command("write - -o a.saw", input: two_sides_text).exit_code == 0
-      expect read_file("a.saw") == two_sides_file
-    }
-  })
-}
-
-const shelf = "sheet 2440 1220 x\nblade 3.2\ntrim 10\npart 10 10 600 300 x Shelf\n"
-
-test "write won't replace the cut list that its layout was converted from" with scenarios {
-  with_tool(() => {
-    write_file("cuts.csv", cut_list)
-    outcome = run_command("write - --out cuts.csv", input: shelf)
-    expect read_file("cuts.csv") == cut_list
-    expect outcome == refused(2, not_a_saw_file)
-  })
-}
-
-fn expect_kept(contents: [u8]) {
-  write_file("mine", contents)
-  expect run_command("write - -o mine", input: two_sides_text) == refused(2, not_a_saw_file)
-  expect read_file_bytes("mine") == contents
-}
-
-test "notes that begin with PANELSAW 10 are kept by both commands" with scenarios {
-  notes = "PANELSAW 10 service notes\nBlade changed.\n"
-  with_tool(() => {
-    expect_kept(notes)
-    write_file("job-1.saw", notes)
-    expect_job_refused(one_sheet_list, 2, "job-1.saw: {not_a_saw_file}")
-  })
-}
-
-test "a file is kept unless it's empty or begins as a saw file does" (contents: List<u8>)
-    with scenarios {
-  first_line = contents.cut('\n').0.cut('\r').0
-  if contents.is_empty() or first_line == "PANELSAW 1".bytes { return }
-  with_tool(() => {
-    expect_kept(contents)
-    expect_kept(concat([contents, two_sides_file]))
-  })
-}
-
-test "a file is kept if its first ten bytes are only nearly a saw file's" with scenarios {
-  with_tool(() => {
-    for heading in [" ", "\n", "\0", "\u{feff}"] {
-      expect_kept(heading)
-      expect_kept(heading + two_sides_file)
-    }
-
-    for at in 0..10 {
-      var changed = copy two_sides_file.bytes
-      changed[at] ^= 0x20
-      expect_kept(changed)
-      if at > 0 { expect_kept(two_sides_file[..at]) }
-    }
-  })
-}
-
-test "a file is kept if its first line goes on after PANELSAW 1, with any byte" with scenarios {
-  with_tool(() => {
-    for byte in 0..256 {
-      if u8(byte) is '\r' | '\n' { continue }
-      for rest in ["", two_sides_file[10..]] {
-        expect_kept(concat(["PANELSAW 1", [u8(byte)], rest]))
-      }
-    }
-  })
-}
-
-test "an empty file is replaced, and so is a saw file with any damage" (rest: List<u8>)
-    with scenarios {
-  earlier_files = [
-    [],
-    concat(["PANELSAW 1"]),
-    concat(["PANELSAW 1\r", rest]),
-    concat(["PANELSAW 1\n", rest]),
-    concat([two_sides_file, two_sides_text]),
-  ]
-  with_tool(() => {
-    for contents in earlier_files {
-      write_file("a.saw", contents)
-      expect run_command("write - -o a.saw", input: two_sides_text).exit_code == 0
-      expect read_file("a.saw") == two_sides_file
-    }
-  })
-}
-
-test "a saw file that was cut short gives way to one that reads back" with scenarios {
-  with_tool(() => {
-    write_file("a.txt", "sheet 1000 300 x\nblade 3\ntrim 0\npart 0 0 600 300 x Shelf\n")
-    write_file("a.saw", "PANELSAW 1\r\nSHEET 0244")
-    expected = """
-      Sheet 1000 x 300, grain x, blade 3, trim 0
-
-      Cut  Kind      Piece       At    Sawdust
-      1    crosscut  1000 x 300  0, 0  x 600 to 603
-
-      Part   Size       At    Grain
-      Shelf  600 x 300  0, 0  x
-
-      Offcut     At
-      397 x 300  603, 0
-
-      Parts    180,000.00 mm²
-      Offcuts  119,100.00 mm²
-      Sawdust      900.00 mm²
-      Sheet    300,000.00 mm²
-
-      """
-    outcome = run_command("write a.txt --out a.saw")
-    expect (outcome.exit_code, outcome.stdout) == (0, "")
-    expect run_command("read a.saw") == CommandResult { stdout: expected }
-  })
-}
-
-test "a wrong --out is reported after a mistake in the text, and before obstacles" with scenarios {
-  out = each("cuts.csv", "folder", "folder/", "link", ".")
-  with_tool(() => {
-    write_file("cuts.csv", cut_list)
-    io.make_folders("folder")
-    file_details.make_symlink("folder", "link")
-    expect run_command("write - --out {out}", input: shelf.replace("600", "1.200"))
-      == refused(2, "-:4: {bad_measurement}")
-    expect run_command("write - --out {out}", input: shelf.replace("x Shelf", "y Shelf"))
-      == refused(2, not_a_saw_file)
-    expect read_file("cuts.csv") == cut_list
-  })
-}
-
-test "a file that can't be read is kept, even if it could be written" with scenarios {
-  contents = each(cut_list, two_sides_file, "")
-  with_tool(() => {
-    write_file("mine", contents)
-    file_details.chmod("mine", 0o200)
-    expect run_command("write - -o mine", input: shelf)
-      == refused(3, `couldn't write the output: "mine": access is denied`)
-    expect read_file("mine") == contents
-  })
 }
 
 const two_sheet_list =
@@ -580,15 +377,6 @@ test "a sheet can be thrown away through a link to /dev/null" with scenarios {
     expect file_details.link_target("job-1.saw") == "/dev/null".bytes
     expect read_file("job-2.saw") == two_sheet_files()[1]
   })
-}
-
-// The simulated disk has no block devices, so an empty file is passed off as one.
-test "a block device is refused as soon as its name is checked"
-    with Fs, Disk, FileInfo, FileControl = FakeDisk.new() {
-  Fs.files["disk"] = []
-  details = file_details.metadata("disk", follow: true) else panic("it was just made")
-  FileInfo.stat.answer_next(:ok(unix.Metadata { ..details, kind: :block_device }))
-  expect refuse_to_replace("disk") fails Failure { trouble: :lost_output, .. }
 }
 
 test "names that were hard links to one file each get their own sheet" with scenarios {
