@@ -10,9 +10,7 @@ import ./layout { CutList, Layout }
 import ./layout_file
 import ./legacy { Legacy }
 import ./obstacles { is_cuttable }
-import ./out_file {
-  check_names, deliver, last_sheet_number, refuse_to_replace, save_sheets, sheet_path,
-}
+import ./out_file { check_names, deliver, refuse_to_replace, save_sheets, sheet_path }
 import ./planner
 import ./program { Program }
 import ./report
@@ -51,7 +49,6 @@ claim before deliver(file, _) {
 }
 
 claim before deliver(_, target) { refuse_to_replace(target) returned _ }
-claim before check_names(_, _, last_number) { last_number == 10_001 }
 claim never uses files except [files.read, deliver]
 claim never uses Stdout except [deliver, list_cuts, print_layouts, cli.read, cli.report]
 
@@ -159,11 +156,11 @@ fn print_layouts(layouts: [Layout]) {
 }
 
 // Every name and every program is checked before the first file is changed.
-fn save_programs(layouts: [Layout], stem: cli.File, last_number: Size) {
+fn save_programs(layouts: [Layout], stem: cli.File) {
   proved require every layout in layouts { is_cuttable(layout) }
   claim never fails Failure { trouble: :obstructed, .. }
-  claim before deliver(_, _) { check_names(stem, layouts.size, last_number) returned _ }
-  claim if succeeds { check_names(stem, layouts.size, last_number) returned _ }
+  claim before deliver(_, _) { check_names(stem, layouts.size) returned _ }
+  claim if succeeds { check_names(stem, layouts.size) returned _ }
   claim before program.make(_) { deliver never called }
 
   // Each sheet's program is saved under that sheet's number, and nowhere else.
@@ -173,7 +170,7 @@ fn save_programs(layouts: [Layout], stem: cli.File, last_number: Size) {
     }
   }
 
-  check_names(stem, layouts.size, last_number)
+  check_names(stem, layouts.size)
   var files = List<Text>()
   for index, layout in layouts {
     invariant files.size == index and every done, file in files { was_checked(file, layouts[done]) }
@@ -184,7 +181,7 @@ fn save_programs(layouts: [Layout], stem: cli.File, last_number: Size) {
   save_sheets(files, stem)
 }
 
-fn arrange_list(input: cli.FileOrDash, out: cli.File?, last_number: Size) {
+fn arrange_list(input: cli.FileOrDash, out: cli.File?) {
   // What's printed and saved is the arrangement of the list that was read.
   claim before make_layouts(list) { read_list(input) returned list }
   claim before save_programs(layouts, stem) { out == stem and make_layouts returned layouts }
@@ -205,7 +202,7 @@ fn arrange_list(input: cli.FileOrDash, out: cli.File?, last_number: Size) {
   }
 
   layouts = make_layouts(read_list(input))
-  if out is some(stem) { save_programs(layouts, stem, last_number) }
+  if out is some(stem) { save_programs(layouts, stem) }
   print_layouts(layouts)
 }
 
@@ -223,7 +220,7 @@ fn list_cuts(file: cli.FileOrDash) {
   print(report.cut_list(replayed))
 }
 
-fn run(command: Command, last_number: Size = last_sheet_number) {
+fn run(command: Command) {
   // Asked to write, it does that once, and nothing else.
   claim if command is :write(layout, options) {
     list_cuts never called
@@ -233,7 +230,7 @@ fn run(command: Command, last_number: Size = last_sheet_number) {
   }
 
   match command {
-    :arrange(list, options) => arrange_list(list, options.out, last_number)
+    :arrange(list, options) => arrange_list(list, options.out)
     :write(layout, options) => write_program(layout, options.out)
     :read(file) => list_cuts(file)
   }

@@ -329,11 +329,23 @@ test "if saving fails part way, the file is named and no layouts are printed" wi
   })
 }
 
-// A simulation only puts faults in its first 10,000 calls, which main spends on the later names.
+// A simulation only puts faults in the first 10,000 calls, which main would spend on later names.
+// This calls those past job-4.saw free without asking the disk, so that faults reach the saves.
+data ShortSeries {}
+
+ShortSeries is Fs {
+  fn stat_path(self, at: system.At) -> Fs.stat_path {
+    :path(path) = at else return Fs.stat_path(at)
+    digits = path.display().trim_prefix("job-").trim_suffix(".saw")
+    if digits.to_int() is some(number) and number > 4 { return :failed(:missing) }
+    Fs.stat_path(at)
+  }
+
+  forward begin, read, write, list, list_with_stat, prefetch, mkdir, mkdir_above, rename, remove
+}
+
 fn main_with_short_series() -> u8 {
-  options = cli.read<Options>("panelsaw") catch e { return cli.report(e) }
-  run(options.command, last_number: 4) catch e { return e.report() }
-  0
+  with Fs = ShortSeries {} { main() }
 }
 
 test "whatever fails, each of a job's files is the old one or the whole new one" with scenarios {

@@ -116,8 +116,8 @@ pub fn deliver(file: Str, out: Path?) {
   }
 }
 
-// A job's names are looked at as far as this number. Only a simulation passes a smaller one.
-pub const last_sheet_number = max_pieces + 1
+// A job's names are looked at as far as this number, which is one past the longest job's last.
+const last_sheet_number = max_pieces + 1
 
 // Only a number is added to what the user typed, so a link there is followed, as it is by `write`.
 pub fn sheet_path(stem: cli.File, number: Int) -> Path {
@@ -134,8 +134,9 @@ spec fn was_free(path: Path) -> Bool {
     or any io.exists(asked) failed e { asked == path and e.reason is :invalid }
 }
 
-spec fn were_later_names_free(stem: cli.File, sheet_count: Size, last_number: Size) -> Bool {
-  every number in sheet_count + 1..=last_number { was_free(sheet_path(stem, number)) }
+// The number is spelt out, so that a change to `last_sheet_number` can't change the claim too.
+spec fn were_later_names_free(stem: cli.File, sheet_count: Size) -> Bool {
+  every number in sheet_count + 1..=10_001 { was_free(sheet_path(stem, number)) }
 }
 
 fn refuse_left_over(path: Path) {
@@ -152,16 +153,16 @@ fn refuse_left_over(path: Path) {
   }
 }
 
-pub fn check_names(stem: cli.File, sheet_count: Size, last_number: Size) {
+pub fn check_names(stem: cli.File, sheet_count: Size) {
   claim if succeeds { were_names_checked(stem, sheet_count) }
-  claim if succeeds { were_later_names_free(stem, sheet_count, last_number) }
+  claim if succeeds { were_later_names_free(stem, sheet_count) }
 
   for index in 0..sheet_count {
     path = sheet_path(stem, index + 1)
     refuse_to_replace(path) catch e { fail e.naming(path) }
   }
 
-  for number in sheet_count + 1..=last_number { refuse_left_over(sheet_path(stem, number)) }
+  for number in sheet_count + 1..=last_sheet_number { refuse_left_over(sheet_path(stem, number)) }
 }
 
 // The device and inode of the file that a save at this path would replace, if there is one.
