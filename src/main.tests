@@ -6,7 +6,7 @@ import server/scenarios { CommandResult, main_host, run_command }
 pub fn with_tool(scene: fn()) { scenarios.run(main, autostart: false, scene) }
 
 // A simulation only puts faults in the first 10,000 calls, which main would spend on later names.
-// This calls those past job-4.saw free without asking the disk, so that faults reach the saves.
+// This answers for those past job-4.saw without asking the disk, so that faults reach every save.
 data ShortSeries {}
 
 ShortSeries is Fs {
@@ -43,13 +43,9 @@ pub const two_sides_summary = """
   """
 
 pub const cut_list = "label,length,width\nShelf,600,300\n"
-
 pub const plywood = "sheet 2440 1220 x\nblade 3.2\ntrim 10\n"
-
 pub const plain_board = "sheet 2440 1220 none\nblade 3.2\ntrim 10\n"
-
 pub const oversized = "{plywood}need 1 2420 1200 x Whole\nneed 2 1200.1 600 y Top\n"
-
 pub const one_sheet_list = "sheet 1000 600 x\nblade 3\ntrim 0\nneed 1 600 90 x Rail\n"
 
 pub fn sheets_in(printed: Str) -> List<Str> {

@@ -19,13 +19,19 @@ import ../samples {
 
 const shelf = "sheet 2440 1220 x\nblade 3.2\ntrim 10\npart 10 10 600 300 x Shelf\n"
 
-fn expect_kept(contents: [u8]) {
+fn expect_kept(contents: [u8], drawing: Str = two_sides_text) {
   write_file("mine", contents)
-  expect run_command("write - -o mine", input: two_sides_text) == refused(2, not_a_saw_file)
+  expect run_command("write - -o mine", input: drawing) == refused(2, not_a_saw_file)
   expect read_file_bytes("mine") == contents
 }
 
-test "a file is kept unless it's empty or begins as a saw file does" (contents: List<u8>)
+fn expect_replaced(contents: [u8]) {
+  write_file("a.saw", contents)
+  expect run_command("write - -o a.saw", input: two_sides_text).exit_code == 0
+  expect read_file("a.saw") == two_sides_file
+}
+
+test "a file is kept unless it's empty or its whole first line is PANELSAW 1" (contents: List<u8>)
     with scenarios {
   first_line = contents.cut('\n').0.cut('\r').0
   if contents.is_empty() or first_line == "PANELSAW 1".bytes { return }
@@ -82,12 +88,7 @@ test "write won't replace its own layout, and reports a file that it can't save"
 }
 
 test "write won't replace a layout that reached it through a pipe" with scenarios {
-  with_tool(() => {
-    write_file("sides", two_sides_text)
-    outcome = run_command("write - -o sides", input: two_sides_text)
-    expect read_file("sides") == two_sides_text
-    expect outcome.exit_code == 2
-  })
+  with_tool(() => expect_kept(two_sides_text, drawing: two_sides_text))
 }
 
 // On its way through a pipe, a drawing may be edited, converted or joined to others.
@@ -96,23 +97,13 @@ test "no drawing is replaced, whatever was made of it" (drawing: Layout, line_en
   lines = layout_text(drawing).lines().map(line => "{line}")
   with_tool(() => {
     for kept in [lines.join(line_end.text)] + lines.first_items(4) {
-      for heading in ["", "\u{feff}", "# A note{line_end.text}\t"] {
-        write_file("drawing", heading + kept)
-        expect run_command("write - -o drawing", input: two_sides_text)
-          == refused(2, not_a_saw_file)
-        expect read_file("drawing") == heading + kept
-      }
+      for heading in ["", "\u{feff}", "# A note{line_end.text}\t"] { expect_kept(heading + kept) }
     }
   })
 }
 
 test "write won't replace the cut list that its layout was converted from" with scenarios {
-  with_tool(() => {
-    write_file("cuts.csv", cut_list)
-    outcome = run_command("write - --out cuts.csv", input: shelf)
-    expect read_file("cuts.csv") == cut_list
-    expect outcome == refused(2, not_a_saw_file)
-  })
+  with_tool(() => expect_kept(cut_list, drawing: shelf))
 }
 
 test "a file that can't be read is kept, even if it could be written" with scenarios {
@@ -126,8 +117,9 @@ test "a file that can't be read is kept, even if it could be written" with scena
   })
 }
 
-test "an empty file is replaced, and so is a saw file with any damage" (rest: List<u8>)
-    with scenarios {
+test "an empty file is replaced, and so is a saw file that's damaged after its first line" (
+  rest: List<u8>,
+) with scenarios {
   earlier_files = [
     [],
     concat(["PANELSAW 1"]),
@@ -136,11 +128,7 @@ test "an empty file is replaced, and so is a saw file with any damage" (rest: Li
     concat([two_sides_file, two_sides_text]),
   ]
   with_tool(() => {
-    for contents in earlier_files {
-      write_file("a.saw", contents)
-      expect run_command("write - -o a.saw", input: two_sides_text).exit_code == 0
-      expect read_file("a.saw") == two_sides_file
-    }
+    for contents in earlier_files { expect_replaced(contents) }
   })
 }
 
@@ -153,12 +141,9 @@ test "an earlier saw file is replaced, unless it was cut short in its first line
     for contents in [earlier[..], earlier.first_bytes(size)] {
       if 0 < contents.size < "PANELSAW 1".size {
         expect_kept(contents)
-        continue
+      } else {
+        expect_replaced(contents)
       }
-
-      write_file("a.saw", contents)
-      expect run_command("write - -o a.saw", input: two_sides_text).exit_code == 0
-      expect read_file("a.saw") == two_sides_file
     }
   })
 }
