@@ -29,18 +29,8 @@ pub data BadLayout { line_number: Int? = none, mistake: Mistake }
 
 data Board { length: Extent, width: Extent, grain: Axis? }
 
-type Kind = layout | cut_list
-
-// What the lines have given so far.
-type Draft {
-  kind: Kind,
-  board: Board? = none,
-  blade: Extent? = none,
-  trim: Length? = none,
-  parts: List<Part> = [],
-  needs: List<Need> = [],
-  piece_count: Int = 0,
-}
+// What the sheet, blade and trim lines have given so far.
+type SheetDraft { board: Board? = none, blade: Extent? = none, trim: Length? = none }
 
 spec fn is_digits(text: [u8]) -> Bool {
   text.size > 0 and every byte in text { '0' <= byte <= '9' }
@@ -119,7 +109,7 @@ fn parse_need(line: Str, words: [Str]) -> Need {
 // Some editors end a line at these. What follows one would be lost in a comment or a label.
 const other_line_ends: List<Text> = ["\r", "\u{b}", "\u{c}", "\u{85}", "\u{2028}", "\u{2029}"]
 
-fn Draft.add_line(edit self, line: Str) {
+fn SheetDraft.add_line(edit self, line: Str, on_other_line: fn(Str, [Str]) fails Mistake) {
   if other_line_ends.any(line_end => line.trim().contains(line_end)) { fail Mistake.bad_line_end }
 
   words = line.words().list()
@@ -146,19 +136,12 @@ fn Draft.add_line(edit self, line: Str) {
       if @trim is not none { fail Mistake.repeated }
       @trim = parse_length(width)
     }
-    "part" if @kind is :layout => @parts.push(parse_part(line, words))
-    "need" if @kind is :cut_list => {
-      need = parse_need(line, words)
-      @piece_count += need.count
-      if @piece_count > max_pieces { fail Mistake.too_many_pieces }
-      @needs.push(need)
-    }
-    else => fail if @kind is :layout { Mistake.unknown_line } else { Mistake.unknown_list_line }
+    else => on_other_line(line, words)
   }
 }
 
 // The blade and the trim have no defaults, since a wrong guess at either would spoil a sheet.
-fn Draft.sheet(self) -> Sheet {
+fn SheetDraft.sheet(self) -> Sheet {
   board = @board else fail Mistake.no_sheet
   blade = @blade else fail Mistake.no_blade
   trim = @trim else fail Mistake.no_trim
@@ -168,22 +151,38 @@ fn Draft.sheet(self) -> Sheet {
 
 const byte_order_mark = "\u{feff}"
 
-fn parse_as(kind: Kind, text: Str) -> (Sheet, Draft) {
-  var draft = Draft { kind }
+// Reads the lines that layouts and cut lists share. Any other is passed on, with its words, unless
+// it's blank or a comment.
+fn parse_sheet(text: Str, on_other_line: fn(Str, [Str]) fails Mistake) -> Sheet {
+  var draft = SheetDraft {}
   for index, line in text.trim_prefix(byte_order_mark).lines() {
-    draft.add_line(line) catch mistake { fail BadLayout { line_number: index + 1, mistake } }
+    draft.add_line(line, on_other_line) catch mistake {
+      fail BadLayout { line_number: index + 1, mistake }
+    }
   }
 
-  sheet = draft.sheet() catch mistake { fail BadLayout { mistake } }
-  (sheet, draft)
+  draft.sheet() catch mistake { fail BadLayout { mistake } }
 }
 
 pub fn parse(text: Str) -> Layout {
-  (sheet, draft) = parse_as(:layout, text)
-  Layout { sheet, parts: take draft.parts }
+  var parts = List<Part>()
+  sheet = parse_sheet(text, (line, words) => {
+    if words is not ["part", ..] { fail Mistake.unknown_line }
+    parts.push(parse_part(line, words))
+  })
+
+  Layout { sheet, parts }
 }
 
 pub fn parse_list(text: Str) -> CutList {
-  (sheet, draft) = parse_as(:cut_list, text)
-  CutList { sheet, needs: take draft.needs }
+  var needs = List<Need>(), piece_count = 0
+  sheet = parse_sheet(text, (line, words) => {
+    if words is not ["need", ..] { fail Mistake.unknown_list_line }
+    need = parse_need(line, words)
+    piece_count += need.count
+    if piece_count > max_pieces { fail Mistake.too_many_pieces }
+    needs.push(need)
+  })
+
+  CutList { sheet, needs }
 }
