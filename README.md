@@ -210,10 +210,10 @@ Nothing has been tried on a real saw, and there was no real saw file to compare 
 runs these files, compare FORMAT.md with one of the shop's own.
 
 ## The code
-FORMAT.md describes the saw file, and legacy/ has the old C code. In src/, `layout_file` reads a
+FORMAT.md describes the saw file, and legacy/ has the old C code. In src/, `input_file` reads a
 layout, `obstacles` and `planner` find its cuts with `bands`, and `writer` spells them out.
 `sheet_end` tells the planner whether to keep the end.
 `program` checks the result, by having `cutting` replay what the old reader reports.
 `obstacles` also defines which layouts can be cut, and the lemmas for that are in src/proofs/.
-`layout_file` reads a list too. `arranger` chooses a space for each piece, and `packing` keeps one
+`input_file` reads a list too. `arranger` chooses a space for each piece, and `packing` keeps one
 sheet's parts and spaces.

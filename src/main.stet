@@ -7,7 +7,7 @@ import ./arranger
 import ./cutting
 import ./failure { Failure, lost_output }
 import ./layout { CutList, Layout }
-import ./layout_file
+import ./input_file
 import ./legacy { Legacy }
 import ./obstacles { is_cuttable }
 import ./out_file { check_names, deliver, refuse_to_replace, save_sheets, sheet_path }
@@ -64,7 +64,7 @@ fn print(text: Str) {
   io.with_stdout(add => add(text)) catch e { fail lost_output(e) }
 }
 
-fn bad_text(file: cli.FileOrDash, e: layout_file.BadLayout) -> Failure {
+fn bad_text(file: cli.FileOrDash, e: input_file.BadText) -> Failure {
   place = if e.line_number is some(number) { "{file.text()}:{number}" } else { file.text() }
   Failure { trouble: :bad_input, message: "{place}: {e.mistake.message}" }
 }
@@ -72,18 +72,20 @@ fn bad_text(file: cli.FileOrDash, e: layout_file.BadLayout) -> Failure {
 fn read_layout(file: cli.FileOrDash) -> Layout {
   // Nothing is changed between the drawing's text and the layout that's checked.
   claim if succeeds {
-    any read_input(_) returned text { layout_file.parse(text) returns drawn and drawn == result }
+    any read_input(_) returned text {
+      input_file.parse_layout(text) returns drawn and drawn == result
+    }
   }
 
-  layout_file.parse(read_input(file)) catch layout_file.BadLayout(e) { fail bad_text(file, e) }
+  input_file.parse_layout(read_input(file)) catch input_file.BadText(e) { fail bad_text(file, e) }
 }
 
 fn read_list(file: cli.FileOrDash) -> CutList {
   claim if succeeds {
-    any read_input(_) returned text { layout_file.parse_list(text) returns list and list == result }
+    any read_input(_) returned text { input_file.parse_list(text) returns list and list == result }
   }
 
-  layout_file.parse_list(read_input(file)) catch layout_file.BadLayout(e) { fail bad_text(file, e) }
+  input_file.parse_list(read_input(file)) catch input_file.BadText(e) { fail bad_text(file, e) }
 }
 
 fn make_program(layout: Layout) -> Program {
@@ -217,7 +219,7 @@ fn list_cuts(file: cli.FileOrDash) {
     fail Failure { trouble: :failed_check, message: "the old reader went wrong: {e.message}" }
   }
 
-  print(report.cut_list(replayed))
+  print(report.program_listing(replayed))
 }
 
 fn run(command: Command) {

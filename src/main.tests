@@ -42,7 +42,7 @@ pub const two_sides_summary = """
 
   """
 
-pub const cut_list = "label,length,width\nShelf,600,300\n"
+pub const spreadsheet = "label,length,width\nShelf,600,300\n"
 pub const plywood = "sheet 2440 1220 x\nblade 3.2\ntrim 10\n"
 pub const plain_board = "sheet 2440 1220 none\nblade 3.2\ntrim 10\n"
 pub const oversized = "{plywood}need 1 2420 1200 x Whole\nneed 2 1200.1 600 y Top\n"

@@ -49,7 +49,7 @@ fn area_table(cutting: Cutting) -> Text {
 }
 
 // The cuts in order, the pieces that they leave, and where the sheet's area went.
-pub fn cut_list(cutting: Cutting) -> Text {
+pub fn program_listing(cutting: Cutting) -> Text {
   sheet = cutting.sheet
   passes = List.filled_by(cutting.passes.size, index => pass_row(index + 1, cutting.passes[index]))
   parts = cutting.parts.map(part => {
@@ -122,7 +122,7 @@ pub fn obstacle_list(found: [Obstacle], sheet: Sheet) -> Text {
   found.map(obstacle => obstacle_text(obstacle, sheet)).join("")
 }
 
-// As `layout_file` reads it.
+// As `input_file` reads it.
 fn layout_text(layout: Layout) -> Text {
   sheet = layout.sheet
   var text = "sheet {mm(sheet.length)} {mm(sheet.width)} {grain_name(sheet.grain)}\n"

@@ -2,7 +2,7 @@
 import server/scenarios { CommandResult, run_command, write_file }
 import ../arranger
 import ../layout
-import ../layout_file
+import ../input_file
 import ../main { oversized, plain_board, plywood, refused, sheets_in, with_tool }
 import ../samples { list_text, random_list }
 
@@ -160,7 +160,8 @@ test "each sheet that's printed reads back as it was arranged" (seed: u64, sheet
   with_tool(() => {
     outcome = run_command("arrange -", input: list_text(list))
     expect outcome.exit_code == 0
-    expect sheets_in(outcome.stdout).map(text => layout_file.parse(text)) == arranger.arrange(list)
+    expect sheets_in(outcome.stdout).map(text => input_file.parse_layout(text))
+      == arranger.arrange(list)
   })
 }
 

@@ -1,6 +1,6 @@
 // Keeping the end of a sheet, in both `write` and `arrange --out`.
 import server/scenarios { CommandResult, run_command }
-import ../layout_file
+import ../input_file
 import ../legacy { Legacy }
 import ../main { plywood, refused, with_tool }
 import ../samples
@@ -159,7 +159,7 @@ test "write keeps the end even if the parts' piece can't be ripped" with scenari
 
 test "simple rows still get the old writer's file, however large their end" with scenarios {
   drawing = "{plywood}part 10 10 720 560 x Side\npart 10 573.2 600 560 x Door\n"
-  old_file = Legacy.write_rows(layout_file.parse(drawing))
+  old_file = Legacy.write_rows(input_file.parse_layout(drawing))
   with_tool(() => {
     outcome = run_command("write -", input: drawing)
     expect (outcome.exit_code, outcome.stdout) == (0, old_file)

@@ -4,11 +4,12 @@ import io
 import system
 import server/scenarios { CommandResult, read_file, run_command, write_file }
 import ../layout
-import ../layout_file
+import ../input_file
 import ../legacy { Legacy }
 import ../main {
-  all_files, arrange_job, cut_list, expect_job_refused, not_a_saw_file, one_sheet_list, oversized,
-  plain_board, plywood, refused, sheets_in, two_sides_summary, with_short_series, with_tool,
+  all_files, arrange_job, expect_job_refused, not_a_saw_file, one_sheet_list, oversized,
+  plain_board, plywood, refused, sheets_in, spreadsheet, two_sides_summary, with_short_series,
+  with_tool,
 }
 import ../program
 import ../samples { list_text, random_list, small_file, two_sides_file, two_sides_text }
@@ -37,7 +38,7 @@ const two_sheets = """
   """
 
 fn two_sheet_files() -> List<Text> {
-  sheets_in(two_sheets).map(text => program.make(layout_file.parse(text)).file)
+  sheets_in(two_sheets).map(text => program.make(input_file.parse_layout(text)).file)
 }
 
 test "arrange --out prints the same, and saves a saw file for each sheet" with scenarios {
@@ -170,7 +171,7 @@ fn Name.set_up(self, name: Str) {
   match @occupant {
     :nothing => {}
     :saw_file => write_file(place, two_sides_file)
-    :notes => write_file(place, cut_list)
+    :notes => write_file(place, spreadsheet)
     :folder => io.make_folders(system.any_path(place))
   }
 }

@@ -9,7 +9,8 @@ import server/scenarios {
 import ../failure { Failure }
 import ../layout { Layout }
 import ../main {
-  bad_measurement, cut_list, expect_job_refused, not_a_saw_file, one_sheet_list, refused, with_tool,
+  bad_measurement, expect_job_refused, not_a_saw_file, one_sheet_list, refused, spreadsheet,
+  with_tool,
 }
 import ../out_file { refuse_to_replace }
 import ../program
@@ -102,12 +103,12 @@ test "no drawing is replaced, whatever was made of it" (drawing: Layout, line_en
   })
 }
 
-test "write won't replace the cut list that its layout was converted from" with scenarios {
-  with_tool(() => expect_kept(cut_list, drawing: shelf))
+test "write won't replace the spreadsheet that its layout was converted from" with scenarios {
+  with_tool(() => expect_kept(spreadsheet, drawing: shelf))
 }
 
 test "a file that can't be read is kept, even if it could be written" with scenarios {
-  contents = each(cut_list, two_sides_file, "")
+  contents = each(spreadsheet, two_sides_file, "")
   with_tool(() => {
     write_file("mine", contents)
     file_details.chmod("mine", 0o200)
@@ -179,14 +180,14 @@ test "a saw file that was cut short gives way to one that reads back" with scena
 test "a wrong --out is reported after a mistake in the text, and before obstacles" with scenarios {
   out = each("cuts.csv", "folder", "folder/", "link", ".")
   with_tool(() => {
-    write_file("cuts.csv", cut_list)
+    write_file("cuts.csv", spreadsheet)
     io.make_folders("folder")
     file_details.make_symlink("folder", "link")
     expect run_command("write - --out {out}", input: shelf.replace("600", "1.200"))
       == refused(2, "-:4: {bad_measurement}")
     expect run_command("write - --out {out}", input: shelf.replace("x Shelf", "y Shelf"))
       == refused(2, not_a_saw_file)
-    expect read_file("cuts.csv") == cut_list
+    expect read_file("cuts.csv") == spreadsheet
   })
 }
 

@@ -2,30 +2,30 @@
 import ./geometry { Axis, Extent, Length, Rect, Span, max_length }
 import ./layout { Count, CutList, Label, Layout, Need, Part, Piece, Sheet, max_pieces }
 
-pub table Mistake   | message: Str {
-  unknown_line      | "expected sheet, blade, trim or part"
-  unknown_list_line | "expected sheet, blade, trim or need"
-  bad_line_end      | "a line has to end with LF or CR LF"
-  bad_sheet         | "expected: sheet LENGTH WIDTH GRAIN"
-  bad_blade         | "expected: blade WIDTH"
-  bad_trim          | "expected: trim WIDTH"
-  bad_part          | "expected: part X Y LENGTH WIDTH GRAIN LABEL"
-  bad_need          | "expected: need COUNT LENGTH WIDTH GRAIN LABEL"
-  bad_count         | "a count is digits alone, and at least 1"
-  too_many_pieces   | "a list has at most 10,000 pieces"
-  bad_measurement   | "a measurement is written like 1200 or 3.2, from 0 to 99999.9 mm, in steps of 0.1"
-  zero_size         | "a size can't be 0"
-  bad_grain         | "a grain is x, y or none"
-  bad_label         | "a label can't have a tab or another control character"
-  repeated          | "this was already given"
-  no_sheet          | "there's no sheet line"
-  no_blade          | "there's no blade line"
-  no_trim           | "there's no trim line"
-  all_trim          | "the trim leaves nothing of the sheet"
+pub table Mistake     | message: Str {
+  unknown_layout_line | "expected sheet, blade, trim or part"
+  unknown_list_line   | "expected sheet, blade, trim or need"
+  bad_line_end        | "a line has to end with LF or CR LF"
+  bad_sheet           | "expected: sheet LENGTH WIDTH GRAIN"
+  bad_blade           | "expected: blade WIDTH"
+  bad_trim            | "expected: trim WIDTH"
+  bad_part            | "expected: part X Y LENGTH WIDTH GRAIN LABEL"
+  bad_need            | "expected: need COUNT LENGTH WIDTH GRAIN LABEL"
+  bad_count           | "a count is digits alone, and at least 1"
+  too_many_pieces     | "a list has at most 10,000 pieces"
+  bad_measurement     | "a measurement is written like 1200 or 3.2, from 0 to 99999.9 mm, in steps of 0.1"
+  zero_size           | "a size can't be 0"
+  bad_grain           | "a grain is x, y or none"
+  bad_label           | "a label can't have a tab or another control character"
+  repeated            | "this was already given"
+  no_sheet            | "there's no sheet line"
+  no_blade            | "there's no blade line"
+  no_trim             | "there's no trim line"
+  all_trim            | "the trim leaves nothing of the sheet"
 }
 
-// There's no line number if the mistake is in the layout as a whole.
-pub data BadLayout { line_number: Int? = none, mistake: Mistake }
+// There's no line number if the mistake is in the text as a whole.
+pub data BadText { line_number: Int? = none, mistake: Mistake }
 
 data Board { length: Extent, width: Extent, grain: Axis? }
 
@@ -157,17 +157,17 @@ fn parse_sheet(text: Str, on_other_line: fn(Str, [Str]) fails Mistake) -> Sheet 
   var draft = SheetDraft {}
   for index, line in text.trim_prefix(byte_order_mark).lines() {
     draft.add_line(line, on_other_line) catch mistake {
-      fail BadLayout { line_number: index + 1, mistake }
+      fail BadText { line_number: index + 1, mistake }
     }
   }
 
-  draft.sheet() catch mistake { fail BadLayout { mistake } }
+  draft.sheet() catch mistake { fail BadText { mistake } }
 }
 
-pub fn parse(text: Str) -> Layout {
+pub fn parse_layout(text: Str) -> Layout {
   var parts = List<Part>()
   sheet = parse_sheet(text, (line, words) => {
-    if words is not ["part", ..] { fail Mistake.unknown_line }
+    if words is not ["part", ..] { fail Mistake.unknown_layout_line }
     parts.push(parse_part(line, words))
   })
 

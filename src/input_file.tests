@@ -4,18 +4,21 @@ import ./samples {
 
 const heading = "sheet 100 80 none\nblade 3\ntrim 0\n"
 
-test "a layout is read in tenths of a millimetre" { expect parse(two_sides_text) == two_sides() }
+test "a layout is read in tenths of a millimetre" {
+  expect parse_layout(two_sides_text) == two_sides()
+}
 
 test "lines may come in any order, with any spacing, from any editor" {
   text = "\u{feff}\tpart 1  2\t3.0 4.50 y  Tür  #2 \r\n\r\n # note\r\n{heading}"
-  expect parse(text).parts == [part("Tür  #2", rect(10, 20, 30, 45), :y)]
+  expect parse_layout(text).parts == [part("Tür  #2", rect(10, 20, 30, 45), :y)]
 }
 
 test "every rectangle and grain is read as it was written" (place: Rect, grain: Axis?) {
   numbers = [place.x.start, place.y.start, place.x.size, place.y.size]
   measurements = numbers.map(n => "{n / 10}.{n % 10}").join(" ")
   grain_word = grain?.name else "none"
-  expect parse("{heading}part {measurements} {grain_word} 1 x").parts == [part("1 x", place, grain)]
+  expect parse_layout("{heading}part {measurements} {grain_word} 1 x").parts
+    == [part("1 x", place, grain)]
 }
 
 test "every layout is read as it was written" (layout: Layout) {
@@ -24,9 +27,9 @@ test "every layout is read as it was written" (layout: Layout) {
   bracketed = Layout { sheet: layout.sheet, parts }
   text = layout_text(bracketed)
   if parts.any(drawn => LineEnd.all.any(line_end => drawn.label.contains(line_end.text))) {
-    expect parse(text) fails BadLayout { mistake: :bad_line_end, .. }
+    expect parse_layout(text) fails BadText { mistake: :bad_line_end, .. }
   } else {
-    expect parse(text) == bracketed
+    expect parse_layout(text) == bracketed
   }
 }
 
@@ -45,14 +48,14 @@ test "a measurement that's unclear, too fine or too large is refused" {
 }
 
 fn mistake_in(line: Str) -> Mistake? {
-  _ = parse("{line}\n{heading}") catch e { return e.mistake }
+  _ = parse_layout("{line}\n{heading}") catch e { return e.mistake }
   none
 }
 
 test mistake_in {
   "part 0 0 99999.9 0.1 x a"            => none
-  "panel 0 0 1 1 x a"                   => :unknown_line
-  "need 1 1 1 x a"                      => :unknown_line
+  "panel 0 0 1 1 x a"                   => :unknown_layout_line
+  "need 1 1 1 x a"                      => :unknown_layout_line
   "sheet 100 80"                        => :bad_sheet
   "blade 3 mm"                          => :bad_blade
   "trim"                                => :bad_trim
@@ -75,18 +78,27 @@ test mistake_in {
 }
 
 test "a mistake has its line number, unless it's in the layout as a whole" {
-  expect parse("{heading}\npart") fails BadLayout { line_number: some(5), mistake: :bad_part }
-  expect parse("") fails BadLayout { line_number: none, mistake: :no_sheet }
-  expect parse("sheet 100 80 x\ntrim 0") fails BadLayout { line_number: none, mistake: :no_blade }
-  expect parse("sheet 100 80 x\nblade 3") fails BadLayout { line_number: none, mistake: :no_trim }
-  expect parse("sheet 100 80 x\nblade 3\ntrim 40") fails BadLayout {
+  expect parse_layout("{heading}\npart") fails BadText { line_number: some(5), mistake: :bad_part }
+
+  expect parse_layout("") fails BadText { line_number: none, mistake: :no_sheet }
+  expect parse_layout("sheet 100 80 x\ntrim 0") fails BadText {
+    line_number: none,
+    mistake: :no_blade,
+  }
+
+  expect parse_layout("sheet 100 80 x\nblade 3") fails BadText {
+    line_number: none,
+    mistake: :no_trim,
+  }
+
+  expect parse_layout("sheet 100 80 x\nblade 3\ntrim 40") fails BadText {
     line_number: none,
     mistake: :all_trim,
   }
 }
 
 test "a part isn't lost in a comment that ends with a bare carriage return" {
-  expect parse("{heading}# Doors\rpart 0 0 10 10 x Door\n") fails BadLayout {
+  expect parse_layout("{heading}# Doors\rpart 0 0 10 10 x Door\n") fails BadText {
     line_number: some(4),
     ..,
   }
@@ -100,9 +112,9 @@ test "no line is hidden in the one before it" {
   line_end = each(LineEnd.all)
   text = lines[..at].join("\n") + line_end.text + lines[at..].join("\n")
   if line_end is :lf | :cr_lf {
-    expect parse(text) == two_sides()
+    expect parse_layout(text) == two_sides()
   } else {
-    expect parse(text) fails BadLayout { line_number: some(at), .. }
+    expect parse_layout(text) fails BadText { line_number: some(at), .. }
   }
 }
 
@@ -139,7 +151,7 @@ test "on every line, a measurement is read as the size that was written" (size: 
     for spelling in spellings {
       for zeros in [0, 1, 30] {
         (text, _) = text_with("0".repeat(zeros) + spelling, at)
-        expect measurements_of(parse(text))[at] == size
+        expect measurements_of(parse_layout(text))[at] == size
       }
     }
   }
@@ -168,7 +180,7 @@ test "on every line, any other way to write a number is refused" (size: AnyMeasu
   for at in 0..8 {
     for spelling in spellings {
       (text, line_number) = text_with(spelling, at)
-      expect parse(text) fails BadLayout {
+      expect parse_layout(text) fails BadText {
         line_number: some(line_number),
         mistake: :bad_measurement,
       }
@@ -181,7 +193,7 @@ test "a cut list is written like a layout" {
     "\u{feff}\tneed 02  720.00\t56.5 y  Tür  # oak \r\n\r\n # note\r\n{heading}need 1 1 1 none 1"
   expect parse_list(text).needs
     == [need(2, 7200, 565, :y, "Tür  # oak"), need(1, 10, 10, none, "1")]
-  expect parse_list(heading) == CutList { sheet: parse(heading).sheet, needs: [] }
+  expect parse_list(heading) == CutList { sheet: parse_layout(heading).sheet, needs: [] }
 }
 
 test "every need is read as it was written" (sheet: Sheet, wanted: Need) {
@@ -223,7 +235,7 @@ test list_mistake_in {
 test "a list is refused at the line that takes it over 10,000 pieces" {
   full = "{heading}need 9999 1 1 x a\nneed 1 1 1 x b\n"
   expect parse_list(full).needs.size == 2
-  expect parse_list("{full}need 1 1 1 x c\nneed") fails BadLayout {
+  expect parse_list("{full}need 1 1 1 x c\nneed") fails BadText {
     line_number: some(6),
     mistake: :too_many_pieces,
   }
