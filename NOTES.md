@@ -49,13 +49,13 @@
 - `--out /dev/stdout` that leads to a regular file counts as that file, as does /dev/stderr. So it's
   refused even with `>> log`, if the log holds other text.
 - `arrange` may lay a piece as listed or turned, if that way fits inside the trim and its grain
-  doesn't cross the sheet's. Its first way is the allowed one that's longer along x in the first try,
+  doesn't cross the sheet's. Its preferred way is the allowed one that's longer along x in the first try,
   and shorter along x in the second. In a tie it's as listed. The next three rules go for both tries.
-- Pieces are taken by their first ways: widest along y, then longest, then in the list's order.
+- Pieces are taken by their preferred ways: widest along y, then longest, then in the list's order.
 - Each goes in the smallest space by area, on any sheet so far, that holds it in an allowed way. Ties
   go to the earlier sheet, then lower y, then lower x. If there's none, a sheet is begun, whose one
   space is everything inside the trim.
-- A piece sits at its space's lowest corner, in its first way if that fits. It leaves up to two
+- A piece sits at its space's lowest corner, in its preferred way if that fits. It leaves up to two
   spaces, each a blade away: one beyond it along x, as wide as the piece, and one beyond it along y,
   as long as the old space.
 - A list of more than 10,000 pieces is a mistake at the line that takes it over.

@@ -100,9 +100,9 @@ piece's length), `y` (along its width) or `none`. examples/kitchen.txt asks for 
     need 4 564 100 none Rail
 
 `arrange` places the widest pieces first, each in the smallest space that holds it, and may turn
-them. It arranges every list twice. In the first try, each piece's *first way* is the allowed one
-that's longer along x. In the second it's the shorter, and in a tie it's as listed. The first ways
-decide the order of the pieces, and each lies in its first way if its space allows. The second try
+them. It arranges every list twice. In the first try, each piece's *preferred way* is the allowed one
+that's longer along x. In the second it's the shorter, and in a tie it's as listed. The preferred ways
+decide the order of the pieces, and each lies in its preferred way if its space allows. The second try
 is kept only if it uses fewer sheets, and only the try that's kept is printed and saved. NOTES.md has
 the exact rules. It searches no further, so **another arrangement may use fewer sheets.**
 

@@ -9,10 +9,10 @@ import ./packing { Packing }
 // The lines whose pieces have no allowed way.
 pub data Misfits { needs: List<Need> }
 
-// The ways in which a piece is allowed to lie.
-data Ways { first: Piece, second: Piece? }
+// The ways in which a piece is allowed to lie. It falls back where the preferred one doesn't fit.
+data Ways { preferred: Piece, fallback: Piece? = none }
 
-// Whether a try takes as a piece's first way the one that's longer along x, or the shorter.
+// Which way a try prefers if both are allowed: the one that's longer along x, or the shorter.
 type Preference = longer | shorter
 
 data Batch { count: Count, ways: Ways }
@@ -33,31 +33,40 @@ fn is_allowed(way: Piece, sheet: Sheet) -> Bool {
   fits(way, sheet.usable()) and not sheet.crosses(way.grain)
 }
 
-spec fn Ways.are_allowed(self, sheet: Sheet) -> Bool {
-  is_allowed(@first, sheet)
-    and if @second is some(second) { is_allowed(second, sheet) and is_same_piece(@first, second) }
+fn has_allowed_way(piece: Piece, sheet: Sheet) -> Bool {
+  is_allowed(piece, sheet) or is_allowed(turned(piece), sheet)
 }
 
-fn allowed_ways(piece: Piece, sheet: Sheet, preference: Preference) -> Ways? {
+spec fn Ways.are_allowed(self, sheet: Sheet) -> Bool {
+  is_allowed(@preferred, sheet)
+    and if @fallback is some(way) { is_allowed(way, sheet) and is_same_piece(@preferred, way) }
+}
+
+fn allowed_ways(piece: Piece, sheet: Sheet, preference: Preference) -> Ways {
+  proved require has_allowed_way(piece, sheet)
+
+  turned_piece = turned(piece)
+  if not is_allowed(turned_piece, sheet) { return Ways { preferred: piece } }
+  if not is_allowed(piece, sheet) { return Ways { preferred: turned_piece } }
+
   is_better_turned = match preference {
     :longer => piece.width > piece.length
     :shorter => piece.width < piece.length
   }
 
-  var preferred = piece, other = turned(piece)
-  if is_better_turned { swap(edit preferred, edit other) }
-
-  second = if is_allowed(other, sheet) { some(other) } else { none }
-  if is_allowed(preferred, sheet) { return Ways { first: preferred, second } }
-  Ways { first: try second, second: none }
+  if is_better_turned {
+    Ways { preferred: turned_piece, fallback: piece }
+  } else {
+    Ways { preferred: piece, fallback: turned_piece }
+  }
 }
 
 fn Ways.fit(self, space: Rect) -> Bool {
-  fits(@first, space) or (@second is some(second) and fits(second, space))
+  fits(@preferred, space) or (@fallback is some(way) and fits(way, space))
 }
 
 fn Ways.way_in(self, space: Rect) -> Piece {
-  if @second is some(second) and not fits(@first, space) { second } else { @first }
+  if @fallback is some(way) and not fits(@preferred, space) { way } else { @preferred }
 }
 
 // Whichever way it lies, it's too large for the trimmed sheet or against its grain.
@@ -74,40 +83,31 @@ pub spec fn misfits_of(list: CutList) -> [Need] {
   list.needs.filter(need => is_misfit(need.piece, list.sheet))
 }
 
+fn refuse_misfits(list: CutList) {
+  claim succeeds == misfits_of(list).is_empty()
+  claim if fails Misfits(refusal) { refusal.needs == misfits_of(list) }
+
+  misfits = list.needs.filter(need => not has_allowed_way(need.piece, list.sheet))
+  if not misfits.is_empty() { fail Misfits { needs: misfits } }
+}
+
 spec fn times_batched(piece: Piece, batches: [Batch]) -> Int {
-  batches.sum(batch => if is_same_piece(batch.ways.first, piece) { batch.count } else { 0 })
+  batches.sum(batch => if is_same_piece(batch.ways.preferred, piece) { batch.count } else { 0 })
 }
 
 fn in_placing_order(list: CutList, preference: Preference) -> List<Batch> {
-  claim succeeds == misfits_of(list).is_empty()
-  claim if fails Misfits(refusal) { refusal.needs == misfits_of(list) }
-  claim if succeeds {
-    every piece: Piece {
-      times_batched(piece, result) == times_needed(piece, list.needs)
-    }
+  proved require every need in list.needs { has_allowed_way(need.piece, list.sheet) }
+  claim every piece: Piece {
+    times_batched(piece, result) == times_needed(piece, list.needs)
   }
 
-  claim if succeeds {
-    every batch in result { batch.ways.are_allowed(list.sheet) }
-  }
+  claim every batch in result { batch.ways.are_allowed(list.sheet) }
 
-  var batches = List<Batch>(), misfits = List<Need>()
-  for index, need in list.needs {
-    invariant if misfits.is_empty() {
-      every piece: Piece {
-        times_batched(piece, batches) == times_needed(piece, list.needs[..index])
-      }
-    }
+  batches = list.needs.map(need => {
+    Batch { count: need.count, ways: allowed_ways(need.piece, list.sheet, preference) }
+  })
 
-    if allowed_ways(need.piece, list.sheet, preference) is some(ways) {
-      batches.push(Batch { count: need.count, ways })
-    } else {
-      misfits.push(need)
-    }
-  }
-
-  if not misfits.is_empty() { fail Misfits { needs: misfits } }
-  batches.sorted_by(batch => (-batch.ways.first.width, -batch.ways.first.length))
+  batches.sorted_by(batch => (-batch.ways.preferred.width, -batch.ways.preferred.length))
 }
 
 spec fn Spot.holds(self, ways: Ways, packings: [Packing]) -> Bool {
@@ -144,7 +144,7 @@ fn add_piece(edit packings: List<Packing>, ways: Ways, sheet: Sheet) {
   claim every each in packings { each.sheet == sheet }
   claim every piece: Piece {
     times_packed(piece, packings)
-      == times_packed(piece, old packings) + Int(is_same_piece(ways.first, piece))
+      == times_packed(piece, old packings) + Int(is_same_piece(ways.preferred, piece))
   }
 
   spot = smallest_space(packings, ways) else Spot { sheet: packings.size, space: 0 }
@@ -169,7 +169,7 @@ fn pack(batches: [Batch], sheet: Sheet) -> List<Layout> {
 
     for added in 0..batch.count {
       invariant every piece: Piece {
-        extra = if is_same_piece(batch.ways.first, piece) { added } else { 0 }
+        extra = if is_same_piece(batch.ways.preferred, piece) { added } else { 0 }
         times_packed(piece, packings) == times_batched(piece, batches[..index]) + extra
       }
 
@@ -197,6 +197,7 @@ pub fn arrange(list: CutList) -> List<Layout> {
   claim succeeds == misfits_of(list).is_empty()
   claim if fails Misfits(refusal) { refusal.needs == misfits_of(list) }
 
+  refuse_misfits(list)
   first_try = pack(in_placing_order(list, :longer), list.sheet)
   second_try = pack(in_placing_order(list, :shorter), list.sheet)
   if second_try.size < first_try.size { second_try } else { first_try }

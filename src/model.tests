@@ -88,7 +88,7 @@ data Space { sheet: Int, x: Int, y: Int, length: Int, width: Int }
 
 fn Space.holds(self, way: Piece) -> Bool { way.length <= @length and way.width <= @width }
 
-// A piece's first way is the one that ranks lowest.
+// A piece's preferred way is the one that ranks lowest.
 fn one_try(list: CutList, rank: fn(Piece) -> Int) -> List<Layout> {
   Sheet { length, width, blade, trim, .. } = list.sheet
   pieces = list.needs.flat_map(need => {
