@@ -72,13 +72,7 @@ spec fn keeps_groups_whole(bands: [Band], parts: [Part], axis: Axis, blade: Int)
 // Returns the bands in rising order along `axis`.
 pub fn split(parts: [Part], axis: Axis, blade: Extent) -> List<Band> {
   // No part is lost or made up.
-  claim result.sum(band => band.parts.size) == parts.size
-  claim every band in result {
-    every part in band.parts { parts.has(part) }
-  }
-
   claim is_permutation(result.flat_map(band => band.parts), parts)
-  claim every band in result { is_among(band.parts, parts) }
 
   // The blade fits between each band and the next, without touching a part.
   claim every band in result { holds_its_parts(band, axis) }
@@ -88,11 +82,12 @@ pub fn split(parts: [Part], axis: Axis, blade: Extent) -> List<Band> {
   claim every band in result { is_snug(band, axis) }
 
   // If there's a gap, it's found.
-  claim if result.size == 1 { is_inseparable(parts, axis, blade) }
   claim every band in result {
     not band.parts.is_empty() and is_inseparable(band.parts, axis, blade)
   }
 
+  // These follow from the rules above. The proofs in `obstacles` and `planner` need them.
+  claim every band in result { is_among(band.parts, parts) }
   claim keeps_groups_whole(result, parts, axis, blade)
 
   sorted = parts.sorted_by(part => part.rect.span(axis).start)
@@ -104,7 +99,6 @@ pub fn split(parts: [Part], axis: Axis, blade: Extent) -> List<Band> {
 
     invariant bands.flat_map(band => band.parts) == sorted[..index]
     invariant bands.is_empty() == (index == 0)
-    invariant if bands.size == 1 { bands[0].parts == sorted[..index] }
     invariant every band in bands { not band.parts.is_empty() and holds_its_parts(band, axis) }
     invariant every band in bands { is_solid(band, axis, blade) and is_snug(band, axis) }
     invariant are_a_blade_apart(bands, blade)
@@ -121,10 +115,6 @@ pub fn split(parts: [Part], axis: Axis, blade: Extent) -> List<Band> {
   proof bands_are_among(bands, parts)
   prove every band in bands { is_inseparable(band.parts, axis, blade) } by {
     solid_is_inseparable(band, axis, blade)
-  }
-
-  prove if bands.size == 1 { is_inseparable(parts, axis, blade) } by {
-    order_is_ignored(bands[0].parts, parts, axis, blade)
   }
 
   proof all_stay_together(bands, parts, axis, blade)

@@ -96,17 +96,12 @@ spec fn is_named_if_unsuited(part: Part, sheet: Sheet, obstacles: [Obstacle]) ->
 pub fn find(layout: Layout) -> List<Obstacle> {
   claim terminates
 
-  // No layout is refused without cause.
+  // There's an obstacle just if the layout can't be cut.
   claim result.is_empty() == is_cuttable(layout)
+
+  // No part is blamed without cause, and none that's outside or against the grain is missed.
   claim every obstacle in result { is_real(obstacle, layout) }
-  claim if result.is_empty() {
-    every part in layout.parts { suits(part, layout.sheet) }
-  }
-
   claim every part in layout.parts { is_named_if_unsuited(part, layout.sheet, result) }
-
-  // No knot is missed.
-  claim if result.is_empty() { not has_knot(layout.parts, layout.sheet.blade) }
 
   sheet = layout.sheet
   var obstacles = List<Obstacle>()
@@ -148,7 +143,12 @@ fn find_knots(parts: [Part], blade: Extent) -> List<List<Part>> {
     if group.size < 2 { continue }
 
     var separated = bands.split(group, :y, blade)
-    if separated.size == 1 { separated = bands.split(group, :x, blade) }
+    proof bands.lone_band_is_inseparable(separated, group, :y, blade)
+    if separated.size == 1 {
+      separated = bands.split(group, :x, blade)
+      proof bands.lone_band_is_inseparable(separated, group, :x, blade)
+    }
+
     prove if has_knot(group, blade) {
       any band in separated { has_knot(band.parts, blade) }
     }
@@ -157,6 +157,7 @@ fn find_knots(parts: [Part], blade: Extent) -> List<List<Part>> {
       knots.push(group)
     } else {
       smaller = separated.map(band => band.parts).reversed()  // The lowest is popped first.
+      proof bands.sizes_add_up(separated)
       proof splitting_is_progress(group, separated)
       prove smaller.sum(most_groups) < most_groups(group)
       groups.append(smaller)

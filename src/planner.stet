@@ -62,6 +62,8 @@ fn divide(piece: Rect, level: Int, parts: [Part], blade: Extent) -> List<Strip> 
 
   axis = measured_axis(level)
   separated = bands.split(parts, axis, blade)
+  proof bands.sizes_add_up(separated)
+  proof bands.lone_band_is_inseparable(separated, parts, axis, blade)
   prove if parts.size == 1 { separated.size == 1 and separated[0].parts == parts }
   var strips = List<Strip>(), edge = Int(piece.span(axis).start)
   for index, band in separated {
@@ -111,6 +113,7 @@ pub fn plan(layout: Layout) -> List<Record> {
   if not found.is_empty() { fail Obstructed { obstacles: found } }
 
   blade = layout.sheet.blade
+  proof obstacles.knots_decide(layout.parts, blade)
   var records = List<Record>(), piece = layout.sheet.usable(), first_level = 1
   if kept_end(layout) is some(end) {
     // A strip of the whole width needs no rip, so the crosscut comes straight after trimming.

@@ -29,9 +29,19 @@ proof fn solid_is_inseparable(band: Band, axis: Axis, blade: Int) {
   claim is_inseparable(band.parts, axis, blade)
 }
 
-proof fn order_is_ignored(parts: [Part], reordered: [Part], axis: Axis, blade: Int) {
-  require is_permutation(parts, reordered) and is_inseparable(parts, axis, blade)
-  claim is_inseparable(reordered, axis, blade)
+pub proof fn sizes_add_up(bands: [Band]) {
+  claim bands.sum(band => band.parts.size) == bands.flat_map(band => band.parts).size
+
+  if not bands.is_empty() { sizes_add_up(bands[..bands.size - 1]) }
+}
+
+// A lone band has all of the parts, though perhaps in another order.
+pub proof fn lone_band_is_inseparable(bands: [Band], parts: [Part], axis: Axis, blade: Int) {
+  require is_permutation(bands.flat_map(band => band.parts), parts)
+  require every band in bands { is_inseparable(band.parts, axis, blade) }
+  claim if bands.size == 1 { is_inseparable(parts, axis, blade) }
+
+  prove if bands.size == 1 { is_permutation(bands[0].parts, parts) }
 }
 
 // A cut that misses an inseparable group leaves all of it on one side.
