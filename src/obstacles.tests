@@ -54,12 +54,3 @@ test "a part's grain can't cross the sheet's" {
 test "a part in a pinwheel's eye isn't named" {
   expect knot_labels(pinwheel(0, 0) + [rect(13, 13, 7, 7)]) == ["p0 p1 p2 p3"]
 }
-
-test "a knot can't be cut, but could be without any one of its parts" (seed: u64) {
-  for obstacle in find(scattered_layout(seed)) {
-    :knot(parts) = obstacle else panic("scattered layouts only have knots")
-    rects = parts.map(part => part.rect)
-    expect not can_be_cut(rects, 3)
-    for index in 0..rects.size { expect can_be_cut(rects[..index] + rects[index + 1..], 3) }
-  }
-}

@@ -1,7 +1,9 @@
 // The planner's refusals, against the slow model.
 import ./layout { Sheet }
 import ./model { can_be_cut, is_in_bounds, suits_the_grain }
-import ./samples { ShopBlade, enlarged_layout, misdrawn_layout, part, rect, two_sides }
+import ./samples {
+  ShopBlade, enlarged_layout, misdrawn_layout, part, rect, scattered_layout, two_sides,
+}
 
 fn refusal(layout: Layout) -> List<Obstacle>? {
   _ = plan(layout) catch e { return e.obstacles }
@@ -53,6 +55,7 @@ test "a slip of the pencil is judged as the model does" (sheet: Sheet, seed: u64
 }
 
 test "interlocked parts are judged as the model does" (blade: ShopBlade, seed: u64) {
+  expect_fair_verdict(scattered_layout(seed))
   expect_fair_verdict(enlarged_layout(seed, blade))
 }
 
