@@ -3,7 +3,8 @@ stet 55 sha384:26ddffcae810c9e652173bd82c143449b901fbec22662ef3d37be99e9c436ea6b
 // All that this program may access. If its code needs more, stet check says what to add.
 limits src/main.stet
   may read args
-  // No narrower line covers STEM-1.saw in any folder. The claims in src/main.stet say what's saved.
+  // No narrower line covers STEM-1.saw in any folder. The claims in src/main.stet say what's saved,
+  // and those in src/out_file.stet say what may be replaced.
   may edit anything
 
 foreign src/legacy sandboxed
