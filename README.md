@@ -102,6 +102,7 @@ starts with `#` is a comment.
 Measurements are millimetres, from 0 to 99999.9 in steps of 0.1. Write one or more of the digits 0
 to 9 and then, if you like, a point and one or two digits, as in `600`, `0600`, `3.2` or `600.00`.
 Anything else is refused, such as `1.200`, `600.000`, `3.25`, `1e3`, `+3`, `-0`, `.5` or `300.`.
+Nothing is rounded for you, so enter a 3.175 blade as 3.2.
 
 A label is all the rest of its line, including a `#` and whatever follows it. **If you join files,
 each must end with a line break,** or the next file's first line can become part of a label.
@@ -121,7 +122,8 @@ The old writer only handles *simple rows*. That's any layout of rows along x in 
 each row all have the same y and the same width, even a single part. FORMAT.md has the exact rule.
 
 For simple rows both writers run, and the old one's file has to read back and match byte for byte.
-`write`'s summary then says `and the same as the old writer's`.
+`write`'s summary then says `and the same as the old writer's`. As in any layout, a part whose grain
+crosses the sheet's is refused.
 
 ## Keeping the end of a sheet
 Draw a small job at the sheet's low x, and the rest can go back on the rack in one piece. Inside the

@@ -1,4 +1,4 @@
-// Decides where each piece of a cut list goes. NOTES.md has the rules.
+// Decides where each piece of a cut list goes. README.md and NOTES.md have the rules.
 import ./geometry { Rect }
 import ./layout {
   Count, CutList, Layout, Need, Piece, Sheet, is_same_piece, times_needed, times_placed,
