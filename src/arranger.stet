@@ -163,6 +163,7 @@ fn pack(batches: [Batch], sheet: Sheet) -> List<Layout> {
 
   var packings = List<Packing>()
   for index, batch in batches {
+    // The sheets hold just the pieces of the earlier batches.
     invariant every piece: Piece {
       times_packed(piece, packings) == times_batched(piece, batches[..index])
     }

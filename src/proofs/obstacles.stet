@@ -77,16 +77,15 @@ proof fn any_clean_cut_will_do(parts: [Part], axis: Axis, at: Int, blade: Extent
   low = parts_below(parts, axis, at)
   high = parts_above(parts, axis, at + blade)
 
-  // The low side has fewer parts and no knot, so it can be cut apart.
   prove can_be_cut_apart(low, blade) by {
+    // The low side has fewer parts and no knot, so it can be cut apart.
     fewer_have_no_knot(low, parts, blade)
     no_knot_is_cut_apart(low, blade)
   }
 
-  // So can the high side.
   prove can_be_cut_apart(high, blade) by {
     fewer_have_no_knot(high, parts, blade)
-    no_knot_is_cut_apart(high, blade)
+    no_knot_is_cut_apart(high, blade)  // So can the high side.
   }
 
   prove is_good_first_cut(parts, axis, at, blade)
