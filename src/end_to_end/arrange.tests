@@ -178,6 +178,15 @@ test "arrange names each line that doesn't fit, at its listed size" with scenari
   })
 }
 
+test "a piece too many is a mistake, even if it wouldn't fit" with scenarios {
+  list =
+    "sheet 1000 600 x\nblade 3\ntrim 0\nneed 10000 100 100 none Block\nneed 1 2000 100 x Rail\n"
+  with_tool(() => {
+    expect run_command("arrange -", input: list)
+      == refused(2, "-:5: a list has at most 10,000 pieces")
+  })
+}
+
 test "a part in a list is a mistake, and so is a need in a layout" with scenarios {
   with_tool(() => {
     expect run_command("arrange -", input: "{oversized}part 10 10 600 300 x Shelf")

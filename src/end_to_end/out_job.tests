@@ -74,6 +74,24 @@ test "arrange --out prints the same, and saves a saw file for each sheet" with s
   })
 }
 
+test "a job can be saved in a folder, but only in one that exists" with scenarios {
+  list = "sheet 1000 600 x\nblade 3\ntrim 0\nneed 1 1000 500 x Side\n"
+  arranged = "# Sheet 1 of 1\nsheet 1000 600 x\nblade 3\ntrim 0\npart 0 0 1000 500 x Side\n"
+  no_folder = `couldn't write the output: "nowhere/job-1.saw": no such file or folder`
+  with_tool(() => {
+    expect run_command("arrange - --out nowhere/job", input: list)
+      == refused(3, "nowhere/job-1.saw: {no_folder}")
+    expect all_files().is_empty()
+
+    write_file("saw/job-1.saw", "PANELSAW 1")
+    write_file("saw/job-10002.saw", "")
+    expect run_command("arrange - --out saw/job", input: list)
+      == CommandResult { stdout: arranged, stderr: "1 sheet, 1 piece.\n" }
+    expect read_file("saw/job-1.saw") == run_command("write -", input: arranged).stdout
+    expect read_file("saw/job-10002.saw") == ""
+  })
+}
+
 test "each file is what write gives for that sheet's layout" (seed: u64, sheet: layout.Sheet?)
     with scenarios {
   var list = random_list(seed, sheet)

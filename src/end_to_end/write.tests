@@ -25,6 +25,15 @@ test "write gives the old writer's file for rows on any sheet" (sheet: layout.Sh
   })
 }
 
+test "a layout with no parts only trims the sheet" with scenarios {
+  drawing = "\u{feff}trim 10\r\n# Only square it up\r\nblade 3.2\r\nsheet 2440 1220 y\r\n"
+  file = "PANELSAW 1\r\nSHEET 024400 012200 Y\r\nBLADE 000032\r\nTRIM 000100\r\nEND 2ABF6D5E\r\n"
+  with_tool(() => {
+    outcome = run_command("write -", input: drawing)
+    expect (outcome.exit_code, outcome.stdout) == (0, file)
+  })
+}
+
 test "write names every kind of obstacle, and leaves an earlier file alone" with scenarios {
   layout = """
     sheet 1000 1000 x
