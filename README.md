@@ -114,8 +114,8 @@ as listed or turned, so long as it fits inside the trim and its grain doesn't cr
 Every list is arranged twice. In the first try, each piece's *preferred way* is the allowed one that's
 longer along x. In the second it's the shorter, and in a tie it's as listed. The preferred ways decide
 the order of the pieces, and each lies that way if its space allows. The second try is kept only if
-it uses fewer sheets, and only the try that's kept is printed and saved. NOTES.md has the exact rules
-for placing a piece. It searches no further, so **another arrangement may use fewer sheets.**
+it uses fewer sheets, and only the try that's kept is printed and saved. `arrange` searches no further,
+so **another arrangement may use fewer sheets.** NOTES.md has the exact rules for placing a piece.
 
 ## Simple rows
 The old writer only handles *simple rows*. That's any layout of rows along x in which the parts of
@@ -203,8 +203,8 @@ is a part, or a group of parts, that prevents this. For any sheet, blade, trim a
 - An obstacle only has parts that were drawn, and none more often than it was drawn.
 
 These are proved too:
-- A word is read as a measurement just when it follows the rule in "A layout", and then as exactly the
-  size that it gives.
+- A word is read as a measurement just when it follows the rule in "Writing a layout or a cut list",
+  and then as exactly the size that it gives.
 - When `write` succeeds without `--out`, its standard output is just the checked file.
 - `write` looks at the `--out` file before it saves. It doesn't save if it finds a folder, a block
   device, or a regular file that isn't empty and whose first line isn't just `PANELSAW 1`.
@@ -216,7 +216,7 @@ These are proved of `arrange`, for any list:
 - It finds that a piece doesn't fit just if it's too large or against the grain whichever way it lies.
   The list is then refused, and only then is the exit code 1.
 - It saves only its sheets' checked programs, and does its checking before the first save.
-- It saves nothing until every file's name has passed that check of `write`'s, and it has found
+- It saves nothing until every file's name has passed `write`'s check above, and it has found
   nothing at any later name up to number 10001. A name that the system calls invalid counts as free.
 
 **Only tested.** Tests check these, but no proof does:
