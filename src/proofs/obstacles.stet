@@ -84,8 +84,8 @@ proof fn any_clean_cut_will_do(parts: [Part], axis: Axis, at: Int, blade: Extent
   }
 
   prove can_be_cut_apart(high, blade) by {
-    fewer_have_no_knot(high, parts, blade)
-    no_knot_is_cut_apart(high, blade)  // So can the high side.
+    fewer_have_no_knot(high, parts, blade)  // The high side has no knot either.
+    no_knot_is_cut_apart(high, blade)       // So it can be cut apart too.
   }
 
   prove is_good_first_cut(parts, axis, at, blade)
